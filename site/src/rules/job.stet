@@ -1,0 +1,31 @@
+// What a repeating job is, and what it means for two of them to collide.
+// Every time is a whole number of minutes after midnight at the start of day 1.
+
+pub const hour = 60
+pub const day = 24 * hour
+pub const week = 7 * day
+
+pub type Minutes = Int where 1 <= it <= week
+pub type Start = Int where 0 <= it < week
+
+// Run 0 begins at `start`, and another begins after each `interval`, for ever.
+pub data Job { interval: Minutes, length: Minutes, start: Start }
+
+pub spec fn begins(job: Job, run: Int) -> Int { job.start + run * job.interval }
+
+pub spec fn ends(job: Job, run: Int) -> Int { begins(job, run) + job.length }
+
+// Run `i` of one job and run `j` of another. In a spec, these numbers have no upper limit.
+pub spec data Runs { i: Int, j: Int }
+
+// Whether a run of `a` collides with a run of `b`, if `b` is put off by `delay` minutes.
+// The comparisons are strict, since one run ending just as the other starts is no collision.
+pub spec fn collide(a: Job, b: Job, runs: Runs, delay: Int) -> Bool {
+  (i, j) = (runs.i, runs.j)
+  i >= 0 and j >= 0 and begins(a, i) < ends(b, j) + delay and begins(b, j) + delay < ends(a, i)
+}
+
+// Whether no run of `a` ever collides with a run of `b`, if `b` is put off by `delay` minutes.
+pub spec fn stay_clear(a: Job, b: Job, delay: Int) -> Bool {
+  every runs: Runs { not collide(a, b, runs, delay) }
+}
