@@ -29,3 +29,16 @@ pub spec fn collide(a: Job, b: Job, runs: Runs, delay: Int) -> Bool {
 pub spec fn stay_clear(a: Job, b: Job, delay: Int) -> Bool {
   every runs: Runs { not collide(a, b, runs, delay) }
 }
+
+pub fn Job.start_of(self, run: Int) -> Int { @start + run * @interval }
+
+pub fn Job.end_of(self, run: Int) -> Int { @start_of(run) + @length }
+
+pub fn Job.runs_started_before(self, time: Int) -> Int {
+  claim result >= 0 and time <= begins(self, result)
+  claim result == 0 or begins(self, result - 1) < time
+
+  if time <= @start { 0 } else { (time - @start - 1) / @interval + 1 }
+}
+
+pub fn Job.runs_ended_by(self, time: Int) -> Int { @runs_started_before(time - @length + 1) }

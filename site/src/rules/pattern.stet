@@ -1,0 +1,130 @@
+// The pattern that two jobs repeat, and the collisions in it. These are found from the runs
+// themselves, without the dial, and are then proved to agree with it.
+import ./fold { is_clear, turn }
+import ./job { Job, Runs, begins, collide, ends, stay_clear }
+
+// The whole pattern lasts `length` minutes, in which the jobs run `a_runs` and `b_runs` times.
+pub data Pattern { length: Int, a_runs: Int, b_runs: Int }
+
+pub data Collision { a_run: Int, b_run: Int, from: Int, to: Int }
+
+pub fn Collision.length(self) -> Int { @to - @from }
+
+pub fn pattern_of(a: Job, b: Job) -> Pattern {
+  claim result.a_runs >= 1 and result.length == result.a_runs * a.interval
+  claim result.b_runs >= 1 and result.length == result.b_runs * b.interval
+
+  (a_runs, b_runs) = (b.interval / turn(a, b), a.interval / turn(a, b))
+  proof multiply_both_sides(a_runs * turn(a, b), b.interval, b_runs)
+  proof multiply_both_sides(b_runs * turn(a, b), a.interval, a_runs)
+  Pattern { length: a_runs * a.interval, a_runs, b_runs }
+}
+
+// A collision is new unless the same one happened a whole pattern earlier.
+spec fn is_new_collision(a: Job, b: Job, pattern: Pattern, runs: Runs) -> Bool {
+  collide(a, b, runs, 0) and (runs.i < pattern.a_runs or runs.j < pattern.b_runs)
+}
+
+spec fn belongs(a: Job, b: Job, pattern: Pattern, entry: Collision) -> Bool {
+  is_new_collision(a, b, pattern, Runs { i: entry.a_run, j: entry.b_run })
+    and entry.from == max(begins(a, entry.a_run), begins(b, entry.b_run))
+    and entry.to == min(ends(a, entry.a_run), ends(b, entry.b_run))
+}
+
+spec fn is_listed(entries: [Collision], runs: Runs) -> Bool {
+  any entry in entries { entry.a_run == runs.i and entry.b_run == runs.j }
+}
+
+// Each collision at the first time that it happens, in order. They all come back in every pattern.
+pub fn collisions(a: Job, b: Job) -> List<Collision> {
+  claim every entry in result { belongs(a, b, pattern_of(a, b), entry) }
+  claim every runs: Runs {
+    if is_new_collision(a, b, pattern_of(a, b), runs) { is_listed(result, runs) }
+  }
+
+  claim every at in 1..result.size { result[at - 1].from <= result[at].from }
+  claim result.is_empty() == is_clear(a, b)
+
+  pattern = pattern_of(a, b)
+  var found = new_collisions(a, b, pattern)
+  prove every runs: Runs {
+    if collide(a, b, runs, 0) { found.size > 0 }
+  } by {
+    prove is_listed(found, first_time(a, b, pattern, runs))
+  }
+
+  prove if found.size > 0 { belongs(a, b, pattern, found[0]) and not stay_clear(a, b, 0) }
+  found.sort_by(entry => entry.from)
+  found
+}
+
+fn new_collisions(a: Job, b: Job, pattern: Pattern) -> List<Collision> {
+  claim every entry in result { belongs(a, b, pattern, entry) }
+  claim every runs: Runs {
+    if is_new_collision(a, b, pattern, runs) { is_listed(result, runs) }
+  }
+
+  run_count = max(pattern.a_runs, a.runs_started_before(b.end_of(pattern.b_runs)))
+  prove every runs: Runs {
+    if is_new_collision(a, b, pattern, runs) { runs.i < run_count }
+  } by {
+    scaling_keeps_order(runs.j, pattern.b_runs, b.interval)
+    scaling_keeps_order(runs.i, a.runs_started_before(b.end_of(pattern.b_runs)), a.interval)
+  }
+
+  var found = List<Collision>()
+  for a_run in 0..run_count {
+    invariant every entry in found { belongs(a, b, pattern, entry) }
+    invariant every runs: Runs {
+      if runs.i < a_run and is_new_collision(a, b, pattern, runs) { is_listed(found, runs) }
+    }
+
+    found.append(new_collisions_of_run(a, b, pattern, a_run))
+  }
+
+  found
+}
+
+fn new_collisions_of_run(a: Job, b: Job, pattern: Pattern, a_run: Int) -> List<Collision> {
+  require a_run >= 0
+  claim every entry in result { belongs(a, b, pattern, entry) }
+  claim every runs: Runs {
+    if runs.i == a_run and is_new_collision(a, b, pattern, runs) { is_listed(result, runs) }
+  }
+
+  (start, end) = (a.start_of(a_run), a.end_of(a_run))
+  (ended, started) = (b.runs_ended_by(start), b.runs_started_before(end))
+  limit = if a_run < pattern.a_runs { started } else { min(started, pattern.b_runs) }
+  prove every runs: Runs {
+    if runs.i == a_run {
+      is_new_collision(a, b, pattern, runs) == (ended <= runs.j < limit)
+    }
+  } by {
+    scaling_keeps_order(runs.j, ended, b.interval)
+    scaling_keeps_order(runs.j, started, b.interval)
+  }
+
+  var found = List<Collision>()
+  for b_run in ended..limit {
+    invariant every entry in found { belongs(a, b, pattern, entry) }
+    invariant every runs: Runs {
+      if runs.i == a_run and ended <= runs.j < b_run { is_listed(found, runs) }
+    }
+
+    (from, to) = (max(start, b.start_of(b_run)), min(end, b.end_of(b_run)))
+    found.push(Collision { a_run, b_run, from, to })
+  }
+
+  found
+}
+
+// Going back a pattern at a time takes any collision, however late, to a new one.
+spec fn first_time(a: Job, b: Job, pattern: Pattern, runs: Runs) -> Runs {
+  require pattern.a_runs >= 1 and pattern.a_runs * a.interval == pattern.b_runs * b.interval
+  require collide(a, b, runs, 0)
+  decreases runs.i
+  claim is_new_collision(a, b, pattern, result)
+
+  if runs.i < pattern.a_runs or runs.j < pattern.b_runs { return runs }
+  first_time(a, b, pattern, Runs { i: runs.i - pattern.a_runs, j: runs.j - pattern.b_runs })
+}
