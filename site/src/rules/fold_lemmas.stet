@@ -76,3 +76,42 @@ pub spec fn runs_apart(p: Int, q: Int, turn: Int, laps: Int) -> (Int, Int) {
   proof mul_monotonic(1, p, extra)
   (i + extra * q, j + extra * p)
 }
+
+// Going forward by less than a turn passes the top of the dial at most once.
+pub proof fn goes_round(from: Int, step: Int, turn: Int) {
+  require 0 <= step < turn
+
+  spec reached = from.floor_mod(turn) + step
+  claim (from + step).floor_mod(turn) == if reached < turn { reached } else { reached - turn }
+
+  whole_turns(from.floor_mod(turn) + step, from.floor_div(turn), turn)
+}
+
+pub proof fn whole_turns(time: Int, laps: Int, turn: Int) {
+  require turn > 0
+  claim (time + laps * turn).floor_mod(turn) == time.floor_mod(turn)
+
+  scaling_keeps_order((time + laps * turn).floor_div(turn), time.floor_div(turn) + laps, turn)
+}
+
+// A delayed job stays clear whichever of its runs is taken to be the first.
+pub proof fn same_timetable(a: Job, b: Job, moved: Job, turn: Int, delay: Int) {
+  require is_greatest_measure(turn, a.interval, b.interval) and stay_clear(a, b, delay)
+  require moved.interval == b.interval and moved.length == b.length
+  require (moved.start - b.start - delay) % b.interval == 0
+  claim stay_clear(a, moved, 0)
+
+  dial_decides(a, b, turn, delay)
+  dial_decides(a, moved, turn, 0)
+  skipped = (moved.start - b.start - delay) / b.interval
+  whole_turns(b.start + delay - a.start, turns_in(skipped, b.interval, turn), turn)
+}
+
+pub proof fn seen_from_the_other(a: Job, b: Job) {
+  require stay_clear(a, b, 0)
+  claim stay_clear(b, a, 0)
+
+  prove every runs: Runs { not collide(b, a, runs, 0) } by {
+    prove not collide(a, b, Runs { i: runs.j, j: runs.i }, 0)
+  }
+}

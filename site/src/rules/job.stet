@@ -42,3 +42,22 @@ pub fn Job.runs_started_before(self, time: Int) -> Int {
 }
 
 pub fn Job.runs_ended_by(self, time: Int) -> Int { @runs_started_before(time - @length + 1) }
+
+// The job with all its runs moved later, or earlier if `minutes` is negative. If its first start
+// would leave the first week, the nearest run inside that week becomes the first.
+pub fn Job.moved(self, minutes: Int) -> Job {
+  claim result.interval == @interval and result.length == @length
+  claim if 0 <= @start + minutes < week { result.start == @start + minutes }
+  claim (result.start - @start - minutes) % @interval == 0
+
+  start = @start + minutes
+  runs = if start < 0 {
+    (-start).ceil_div(@interval)
+  } else if start >= week {
+    -(start - week + 1).ceil_div(@interval)
+  } else {
+    0
+  }
+
+  Job { ..self, start: start + runs * @interval }
+}

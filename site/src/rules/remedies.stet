@@ -1,0 +1,97 @@
+// The ways to separate two jobs: a delay, shorter runs, or another interval.
+import ./fold { gap, is_clear, spare, turn }
+import ./fold_lemmas { dial_decides, goes_round, same_timetable, seen_from_the_other }
+import ./job { Job, Minutes, stay_clear, week }
+import ./schedule { Schedule, Side }
+
+// Putting off one job of `before` by `delay` minutes, which may be none, gives `after`.
+pub type Remedy {
+  pub readonly before: Schedule,
+  pub readonly delayed: Side,
+  pub readonly delay: Int,
+  pub readonly after: Schedule,
+}
+  // Both the advice and the schedule that the page makes of it stay clear for ever.
+  claim stay_clear(@before.job(@delayed.other()), @before.job(@delayed), @delay)
+  claim stay_clear(@after.a, @after.b, 0)
+  claim @delay >= 0 and @after == @before.with_job(@delayed, @before.job(@delayed).moved(@delay))
+
+// The least that `moved` can be put off so as never to collide with `fixed`.
+pub fn smallest_delay(fixed: Job, moved: Job) -> Int? {
+  claim (result is none) == every delay: Int { not stay_clear(fixed, moved, delay) }
+  claim if result is some(delay) {
+    0 <= delay < turn(fixed, moved)
+      and stay_clear(fixed, moved, delay)
+      and every less in 0..delay { not stay_clear(fixed, moved, less) }
+  }
+
+  if spare(fixed, moved) < 0 { return none }
+  if is_clear(fixed, moved) { return 0 }
+
+  // The moved arc goes forward until it starts just where the fixed one ends.
+  delay = (fixed.length - gap(fixed, moved)).floor_mod(turn(fixed, moved))
+  prove every tried in 0..=delay { stay_clear(fixed, moved, tried) == (tried == delay) } by {
+    dial_decides(fixed, moved, turn(fixed, moved), tried)
+    goes_round(moved.start - fixed.start, tried, turn(fixed, moved))
+  }
+
+  delay
+}
+
+pub fn delay_one(schedule: Schedule, delayed: Side) -> Remedy? {
+  claim result?.delay == smallest_delay(schedule.job(delayed.other()), schedule.job(delayed))
+  claim if result is some(remedy) { remedy.before == schedule and remedy.delayed == delayed }
+
+  (fixed, job) = (schedule.job(delayed.other()), schedule.job(delayed))
+  delay = try smallest_delay(fixed, job)
+  moved = job.moved(delay)
+  proof same_timetable(fixed, job, moved, turn(fixed, job), delay)
+  proof seen_from_the_other(fixed, moved)
+  Remedy { before: schedule, delayed, delay, after: schedule.with_job(delayed, moved) }
+}
+
+// The smallest delay for each job, with the shorter first. There are none if the arcs can't fit.
+pub fn delays(schedule: Schedule) -> List<Remedy> {
+  claim every remedy in result { remedy.before == schedule }
+
+  [Side.b, Side.a].filter_map(side => delay_one(schedule, side)).sorted_by(remedy => remedy.delay)
+}
+
+// Ways to cut just enough from the runs: in proportion from both, or all from either one.
+// No run is cut to less than a minute.
+pub fn shortenings(schedule: Schedule) -> List<Remedy> {
+  claim every remedy in result {
+    remedy.before.a.length + remedy.before.b.length == turn(schedule.a, schedule.b)
+  }
+
+  (a, b) = (schedule.a, schedule.b)
+  room = turn(a, b)
+  fair_share = max(1, a.length * room / (a.length + b.length))
+  var found = List<Remedy>()
+  for a_length in [fair_share, room - b.length, Int(a.length)] {
+    b_length = room - a_length
+    if not (1 <= a_length <= a.length and 1 <= b_length <= b.length) { continue }
+    cut = Schedule { a: Job { ..a, length: a_length }, b: Job { ..b, length: b_length } }
+    if delays(cut).first() is some(remedy) and not found.has(remedy) { found.push(remedy) }
+  }
+
+  found
+}
+
+// The nearest interval for one job whose dial holds both runs as they are. Of two that are as
+// near, it's the shorter, so that the job's work is done no less often.
+pub fn nearest_interval(schedule: Schedule, side: Side) -> Remedy? {
+  (job, other) = (schedule.job(side), schedule.job(side.other()))
+
+  // No dial is longer than the other job's interval.
+  if job.length + other.length > other.interval { return none }
+  for distance in 0..week {
+    for minutes in [job.interval - distance, job.interval + distance] {
+      interval = Minutes.of(minutes) else continue
+      changed = Job { ..job, interval }
+      if spare(changed, other) >= 0 { return delays(schedule.with_job(side, changed)).first() }
+    }
+  }
+
+  none
+}

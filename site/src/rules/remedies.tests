@@ -1,0 +1,52 @@
+import ./model { SmallJobs, shared_minutes }
+
+const backup = Job { interval: 90, length: 14, start: 0 }
+const report = Job { interval: 120, length: 10, start: 38 }
+const crowded = Schedule { a: Job { ..backup, length: 25 }, b: Job { ..report, length: 15 } }
+
+fn lengths(remedies: [Remedy]) -> List<(Int, Int)> {
+  remedies.map(remedy => (Int(remedy.after.a.length), Int(remedy.after.b.length)))
+}
+
+test "the smallest delay is the first that nudging a minute at a time finds" (small: SmallJobs) {
+  (a, b) = small.jobs()
+  var expected: Int? = none
+  for delay in reverse 0..b.interval {
+    if shared_minutes(a, Job { ..b, start: b.start + delay }).is_empty() { expected = delay }
+  }
+
+  expect smallest_delay(a, b) == expected
+}
+
+test "either job can wait, and the shorter wait comes first" {
+  waits = delays(Schedule { a: report, b: backup }).map(remedy => (remedy.delayed, remedy.delay))
+  expect waits == [(Side.a, 6), (Side.b, 18)]
+}
+
+test "a start that would leave the first week moves by whole intervals" {
+  expect backup.moved(-1).start == 89
+  expect backup.moved(-90).start == 0
+  expect backup.moved(week - 1).start == week - 1
+  expect backup.moved(week).start == week - 90
+}
+
+test "a cut is shared, or taken from one run if that's long enough" {
+  expect lengths(shortenings(crowded)) == [(18, 12), (15, 15), (25, 5)]
+  long = Schedule { ..crowded, a: Job { ..backup, length: 30 } }
+  expect lengths(shortenings(long)) == [(20, 10), (15, 15)]
+}
+
+test "there's a cut whenever the dial has a minute for each run" (small: SmallJobs) {
+  (a, b) = small.jobs()
+  if spare(a, b) < 0 {
+    expect shortenings(Schedule { a, b }).is_empty() == (turn(a, b) == 1)
+  }
+}
+
+test "the nearest interval that makes room may be shorter or longer" {
+  expect nearest_interval(crowded, :a)?.after.a.interval == 80
+  expect nearest_interval(crowded, :b)?.after.b.interval == 135
+  expect nearest_interval(Schedule { a: backup, b: Job { ..report, length: 77 } }, :b) is none
+  just_fits = Schedule { a: backup, b: Job { ..report, length: 76 } }
+  expect nearest_interval(just_fits, :b)?.after.b.interval == 90
+}
