@@ -1,0 +1,66 @@
+// Where the runs lie on the dial, and which part of it they share.
+import ./fold { gap, is_clear, turn }
+import ./fold_lemmas { turns_in, whole_turns }
+import ./job { Job, begins }
+
+// `length` minutes of the dial, clockwise from minute `from`. It may pass over the top.
+pub data Arc { from: Int, length: Int }
+
+spec fn lies_on(arc: Arc, dial: Int) -> Bool { 0 <= arc.from < dial and 1 <= arc.length <= dial }
+
+spec fn covers(arc: Arc, minute: Int, dial: Int) -> Bool {
+  arc.from <= minute < arc.from + arc.length or minute + dial < arc.from + arc.length
+}
+
+// A run that's longer than the dial covers all of it.
+pub fn arc_of(job: Job, dial: Int) -> Arc {
+  require dial >= 1
+
+  Arc { from: job.start % dial, length: min(job.length, dial) }
+}
+
+pub proof fn every_run_starts_where_its_arc_does(job: Job, dial: Int, run: Int) {
+  require 1 <= dial <= job.interval and job.interval % dial == 0
+  claim begins(job, run).floor_mod(dial) == arc_of(job, dial).from
+
+  whole_turns(job.start, turns_in(run, job.interval, dial), dial)
+}
+
+// The parts of the dial that both jobs' arcs cover. There are two if each reaches the other's
+// start.
+pub fn shared_arcs(a: Job, b: Job) -> List<Arc> {
+  claim result.is_empty() == is_clear(a, b)
+
+  dial = turn(a, b)
+  (first, second) = (arc_of(a, dial), arc_of(b, dial))
+  proof whole_turns(second.from - first.from, b.start / dial - a.start / dial, dial)
+  prove gap(a, b) == clockwise(first.from, second.from, dial)
+  overlap(first, second, dial)
+}
+
+fn clockwise(from: Int, to: Int, dial: Int) -> Int {
+  if from <= to { to - from } else { to + dial - from }
+}
+
+fn overlap(first: Arc, second: Arc, dial: Int) -> List<Arc> {
+  proved require lies_on(first, dial) and lies_on(second, dial)
+  claim every minute in 0..dial {
+    is_shared = covers(first, minute, dial) and covers(second, minute, dial)
+    result.count(arc => covers(arc, minute, dial)) == if is_shared { 1 } else { 0 }
+  }
+
+  if first.length == dial { return [second] }
+  if second.length == dial { return [first] }
+
+  ahead = clockwise(first.from, second.from, dial)
+  var shared = List<Arc>()
+  if ahead < first.length {
+    shared.push(Arc { from: second.from, length: min(second.length, first.length - ahead) })
+  }
+
+  if ahead + second.length > dial {
+    shared.push(Arc { from: first.from, length: min(first.length, ahead + second.length - dial) })
+  }
+
+  shared
+}
