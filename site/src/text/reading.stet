@@ -1,0 +1,60 @@
+// Reads the spans and times that people type. What could mean two things is refused.
+import ../rules/job { Minutes, Start, day, hour, week }
+
+const units = [
+  ("minutes", 1),
+  ("mins", 1),
+  ("hours", hour),
+  ("hrs", hour),
+  ("days", day),
+  ("weeks", week),
+]
+
+const digits = ascii_set("0123456789")
+
+// Nothing on the page is longer than a week, so no sum of these numbers can overflow.
+fn read_number(text: Str) -> Int? {
+  number = try text.trim().parse_digits(10)
+  if number <= week { number } else { none }
+}
+
+// Any beginning of a unit's name will do, so that a half-typed word is no mistake.
+fn read_unit(word: Str) -> Int? {
+  units.first_where(unit => unit.0.starts_with(word)).map(unit => unit.1)
+}
+
+// Reads "90", "90 min", "1h30" or "2 days 3 hours". The larger units come first.
+pub fn read_span(typed: Str) -> Minutes? {
+  text = typed.trim().lower_ascii()
+  var rest: Str = text, total = 0, last_unit: Int? = none
+  while not rest.is_empty() {
+    after_number = rest[rest.bytes.skip(0, digits)..]
+    number = try read_number(rest[..rest.size - after_number.size])
+    word_size = after_number.bytes.find_in(digits) else after_number.size
+    word = after_number[..word_size].trim()
+    rest = after_number[word_size..]
+
+    // A bare number is minutes, if it stands alone or follows the hours.
+    if word.is_empty() and (last_unit else hour) != hour { return none }
+    unit = if word.is_empty() { 1 } else { try read_unit(word) }
+    if last_unit is some(last) and unit >= last { return none }
+    total += number * unit
+    last_unit = unit
+  }
+
+  Minutes.of(total)
+}
+
+// Reads "4:38" or "day 2, 04:38", on a 24-hour clock.
+pub fn read_start(typed: Str) -> Start? {
+  text = typed.lower_ascii().replace(",", " ")
+  rest = text.trim().strip_prefix("day") else return Start.of(try read_clock(text))
+  (number, some(clock)) = rest.trim().cut(' ') else return none
+  Start.of((try read_number(number) - 1) * day + try read_clock(clock))
+}
+
+fn read_clock(text: Str) -> Int? {
+  (before, some(after)) = text.trim().cut(':') else return none
+  (hours, minutes) = (try read_number(before), try read_number(after))
+  if after.trim().size == 2 and hours < 24 and minutes < 60 { hours * hour + minutes } else { none }
+}
