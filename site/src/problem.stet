@@ -1,0 +1,25 @@
+import ./rules/schedule { Schedule, Side }
+
+pub const max_name_length = 24
+
+// Everything that the reader has entered. The names are as she typed them.
+pub data Problem { a_name: Text, b_name: Text, schedule: Schedule }
+
+pub fn Problem.typed_name(self, side: Side) -> Text {
+  if side == :a { @a_name } else { @b_name }
+}
+
+// What the sentences call a job. It's never blank, and never the same as the other job's.
+pub fn Problem.name(self, side: Side) -> Text {
+  name = @name_or_letter(side)
+  if name == @name_or_letter(side.other()) { "{name} {side.name.upper_ascii()}" } else { name }
+}
+
+fn Problem.name_or_letter(self, side: Side) -> Text {
+  name = @typed_name(side)
+  if name.is_blank() { "Job {side.name.upper_ascii()}" } else { name.trim() }
+}
+
+pub fn Problem.with_name(self, side: Side, name: Str) -> Problem {
+  if side == :a { Problem { ..self, a_name: name } } else { Problem { ..self, b_name: name } }
+}

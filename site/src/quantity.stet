@@ -1,0 +1,71 @@
+// The three numbers that describe a job, and how each is typed and dragged.
+import ./rules/job { Job, day, hour, week }
+import ./text/reading
+import ./text/words
+
+pub table Quantity | label: Str      | hint: Str {
+  interval         | "repeats every" | "Write 45 or 1 h 30, from a minute to a week."
+  length           | "runs for"      | "Write 45 or 1 h 30, from a minute to a week."
+  start            | "first starts"  | "Write 14:30 or day 2, 14:30, up to day 7."
+}
+
+pub fn Quantity.of_job(self, job: Job) -> Int {
+  match self {
+    :interval => job.interval
+    :length => job.length
+    :start => job.start
+  }
+}
+
+pub fn Quantity.set_in(self, job: Job, amount: Int) -> Job {
+  match self {
+    :interval => Job { ..job, interval: amount }
+    :length => Job { ..job, length: amount }
+    :start => Job { ..job, start: amount }
+  }
+}
+
+pub fn Quantity.read(self, typed: Str) -> Int? {
+  if self == :start {
+    Int(try reading.read_start(typed))
+  } else {
+    Int(try reading.read_span(typed))
+  }
+}
+
+pub fn Quantity.write(self, amount: Int) -> Text {
+  if self == :start { words.stamp(amount) } else { words.short_span(amount) }
+}
+
+// Counts from `first`, going by each stretch's step until it reaches that stretch's limit.
+fn graduate(first: Int, stretches: [(Int, Int)]) -> List<Int> {
+  var stops: List<Int> = [first], stop = first
+  for (step, limit) in stretches {
+    while stop < limit {
+      stop += step
+      stops.push(stop)
+    }
+  }
+
+  stops
+}
+
+// A slider has far fewer pixels than a week has minutes, so its stops spread out as they grow.
+const interval_stops =
+  graduate(1, [(1, 15), (5, 2 * hour), (30, 6 * hour), (hour, day), (day, week)])
+
+const length_stops = graduate(1, [(1, hour), (5, 2 * hour), (30, 6 * hour), (6 * hour, day)])
+const start_stops = graduate(0, [(1, hour), (5, 3 * hour), (30, day), (day, week - day)])
+
+pub fn Quantity.stops(self) -> [Int] {
+  match self {
+    :interval => interval_stops
+    :length => length_stops
+    :start => start_stops
+  }
+}
+
+// The position of the last stop that isn't past `amount`.
+pub fn Quantity.stop_for(self, amount: Int) -> Int {
+  @stops().partition_point(stop => stop <= amount) - 1
+}

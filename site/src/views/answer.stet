@@ -1,0 +1,30 @@
+import ../desk
+import ../text/words
+import ./print { Name }
+
+// The result in brief, for a reader who won't stay for the working.
+pub view Answer() {
+  <section class="answer" class.is-clear={desk.is_clear} aria-live="polite">
+    <h2>"Answer"</h2>
+    if desk.listed.first() is some(first) {
+      <p class="verdict">
+        if desk.delays.first() is some(best) {
+          "They collide. Start " <Name side={best.delayed}/> " "
+          <strong>"{words.minutes(best.delay)} later"</strong> ", and they never will."
+        } else {
+          "They collide, and no start time can part them. Together the runs must be "
+          <strong>"{words.minutes(-desk.spare)} shorter"</strong> "."
+        }
+      </p>
+      <p>
+        "The first collision is at {words.moment(first.from)}. "
+        "They meet {words.times(desk.listed.size)} in every {words.span(desk.whole.length)}."
+      </p>
+    } else {
+      <p class="verdict">
+        "They " <strong>"never collide"</strong> ". Leave both start times just as they are."
+      </p>
+      <p>"The whole pattern lasts {words.span(desk.whole.length)}, and is clear throughout."</p>
+    }
+  </section>
+}

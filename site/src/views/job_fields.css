@@ -1,0 +1,78 @@
+/* A field is a blank left in the print, to be filled in with the job's ink. */
+input {
+  width: 100%;
+  min-width: 0;
+  height: auto;
+  min-height: 0;
+  padding: 0;
+  border: 0;
+  border-radius: 0;
+  background: none;
+  box-shadow: none;
+  color: var(--job-ink);
+  font: inherit;
+  font-weight: 700;
+}
+
+.job-name { margin-bottom: 0.3rem; border-bottom: 2px solid var(--job-wash); font-size: 1.3rem }
+
+.amount { position: relative }
+
+label {
+  display: flex;
+  align-items: baseline;
+  gap: 0.5rem;
+  color: var(--ink);
+  font-size: 1rem;
+  font-weight: 400;
+  white-space: nowrap;
+}
+
+label input { border-bottom: 1px dotted var(--faded); text-align: right }
+label input:hover, .job-name:hover { background: #fff6 }
+input[aria-invalid="true"] { color: var(--red) }
+
+input[type="range"] {
+  display: block;
+  height: 1.5rem;
+  margin: 0;
+  appearance: none;
+  background:
+    linear-gradient(var(--job-wash) 0 0) center / 100% 1px no-repeat,
+    linear-gradient(90deg, var(--rule) 1px, transparent 0) left center / 5% 7px repeat-x;
+  cursor: ew-resize;
+}
+
+input::-webkit-slider-runnable-track { height: auto; background: none }
+input::-moz-range-track { background: none }
+
+input::-webkit-slider-thumb {
+  width: 1rem;
+  height: 1rem;
+  margin: 0;
+  appearance: none;
+  border: 1px solid var(--job-ink);
+  border-radius: 50%;
+  background: var(--job-wash);
+}
+
+input::-moz-range-thumb { border: 1px solid var(--job-ink); background: var(--job-wash) }
+
+/* The hint floats, so that the page doesn't jump while an entry is half typed. */
+.hint {
+  position: absolute;
+  z-index: 1;
+  inset: auto 0;
+  margin: -1.2rem 0 0;
+  padding: 0.35rem 0.5rem;
+  border: 1px solid var(--red);
+  background: #fffaf0;
+  font-size: 0.9rem;
+  line-height: 1.25;
+  pointer-events: none;
+}
+
+@media (max-width: 30rem) {
+  label { flex-direction: column; gap: 0; line-height: 1.25 }
+  label input { text-align: left }
+}

@@ -1,0 +1,83 @@
+import ../desk
+import ../problem { max_name_length }
+import ../quantity { Quantity }
+import ../rules/schedule { Side }
+
+pub view JobFields(side: Side) {
+  <div class="job job-{side.name}" role="group" aria-label={desk.current.name(side)}>
+    <input
+      class="job-name"
+      aria-label={if side == :a { "First job's name" } else { "Second job's name" }}
+      placeholder={desk.current.name(side)}
+      maxlength={max_name_length}
+      autocomplete="off"
+      spellcheck="false"
+      value={desk.current.typed_name(side)}
+      on.input={desk.rename(side, value)}
+    />
+    for which in Quantity.all {
+      <AmountField side={side} which={which}/>
+    }
+  </div>
+}
+
+// Text that's being typed over the amount `before`.
+data Draft { text: Text, before: Int }
+
+fn Draft.amount(self, which: Quantity) -> Int { which.read(@text) else @before }
+
+// The working follows each key. While the text can't be read, it uses the amount from before.
+view AmountField(side: Side, which: Quantity) {
+  var typed: Draft? = none
+
+  live amount = which.of_job(desk.jobs.job(side))
+  live label = "{desk.current.name(side)} {which.label}"
+
+  // A draft lapses if something else changes the amount, so the field never contradicts the page.
+  live draft = if @typed is some(typed) and typed.amount(which) == @amount { @typed } else { none }
+  live is_unreadable = @draft is some(draft) and which.read(draft.text) is none
+
+  fn type_in(text: Str) {
+    next = Draft { text, before: @draft?.before else @amount }
+    desk.set_amount(side, which, next.amount(which))
+    @typed = next
+  }
+
+  fn give_up() {
+    before = @draft?.before else return
+    @typed = none
+    desk.set_amount(side, which, before)
+  }
+
+  <div class="amount">
+    <label>
+      {which.label}
+      <input
+        aria-label={@label}
+        aria-invalid={@is_unreadable}
+        autocomplete="off"
+        autocapitalize="off"
+        spellcheck="false"
+        value={@draft?.text else which.write(@amount)}
+        on.input={type_in(value)}
+        on.blur={@typed = none}
+        on.keydown.enter={if not @is_unreadable { @typed = none }}
+        on.keydown.escape={give_up()}
+      />
+    </label>
+    <input
+      type="range"
+      aria-label="{@label}, slider"
+      aria-valuetext={which.write(@amount)}
+      min="0"
+      max={which.stops().size - 1}
+      value={which.stop_for(@amount)}
+      on.input={desk.set_amount(side, which, which.stops()[value])}
+    />
+    if @is_unreadable {
+      <p class="hint" role="status">
+        "{which.hint} The working still uses {which.write(@amount)}."
+      </p>
+    }
+  </div>
+}
