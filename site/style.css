@@ -73,6 +73,11 @@ h2 { margin: 0 0 0.4rem; font-size: 1.2rem; font-variant: small-caps; letter-spa
 .answer.is-clear :is(h2, strong) { color: var(--green) }
 .verdict { font-size: clamp(1.3rem, 4.6cqi, 1.85rem); line-height: 1.25; min-height: 2lh }
 
+/* The fields and the dial stay beside the working, if the window is large enough to hold them. */
+@media screen and (width > 56rem) and (min-height: 36rem) {
+  .question { position: sticky; top: 1rem }
+}
+
 @media (max-width: 70rem) {
   .book { grid-template-columns: minmax(0, 26rem) minmax(0, 1fr); column-gap: 1.5rem; padding-inline: 1.5rem }
   .working { padding-left: 1.5rem }

@@ -1,6 +1,7 @@
 import site
 import ./rules/schedule { Side }
 import ./views/answer { Answer }
+import ./views/dial { Dial }
 import ./views/job_fields { JobFields }
 
 const config = site.Config { base: "./" }
@@ -17,6 +18,7 @@ view Page() {
           <JobFields side={side}/>
         }
       </div>
+      <Dial/>
     </section>
     <article class="working">
       <Answer/>

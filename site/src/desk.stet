@@ -1,6 +1,7 @@
 // The page's state. All that it shows is derived from one problem, so no two parts can drift apart.
 import ./problem { Problem }
 import ./quantity { Quantity }
+import ./rules/arcs { shared_arcs }
 import ./rules/fold
 import ./rules/job { Job }
 import ./rules/pattern { collisions, pattern_of }
@@ -22,10 +23,17 @@ pub live spare = fold.spare(@jobs.a, @jobs.b)
 pub live is_clear = fold.is_clear(@jobs.a, @jobs.b)
 pub live whole = pattern_of(@jobs.a, @jobs.b)
 pub live listed = collisions(@jobs.a, @jobs.b)
+pub live shared = shared_arcs(@jobs.a, @jobs.b)
+pub live shared_minutes = @shared.sum(arc => arc.length)
 pub live delays = remedies.delays(@jobs)
 
 pub fn rename(side: Side, name: Str) { @current = @current.with_name(side, name) }
 
 pub fn set_amount(side: Side, which: Quantity, amount: Int) {
   @current.schedule = @jobs.with_job(side, which.set_in(@jobs.job(side), amount))
+}
+
+// Moves all of a job's runs later, or earlier if `minutes` is negative.
+pub fn nudge(side: Side, minutes: Int) {
+  set_amount(side, :start, @jobs.job(side).moved(minutes).start)
 }

@@ -19,17 +19,24 @@ input {
 .amount { position: relative }
 
 label {
-  display: flex;
+  display: grid;
+  grid-template-columns: 6em minmax(0, 1fr);
   align-items: baseline;
-  gap: 0.5rem;
+  gap: 0;
   color: var(--ink);
   font-size: 1rem;
   font-weight: 400;
   white-space: nowrap;
 }
 
-label input { border-bottom: 1px dotted var(--faded); text-align: right }
-label input:hover, .job-name:hover { background: #fff6 }
+label input {
+  padding-inline: 0.3rem;
+  border-bottom: 1px dotted var(--faded);
+  background: #fdf9ee;
+  text-align: right;
+}
+
+.job-name:hover { background: #fff6 }
 input[aria-invalid="true"] { color: var(--red) }
 
 input[type="range"] {
@@ -54,6 +61,7 @@ input::-webkit-slider-thumb {
   border: 1px solid var(--job-ink);
   border-radius: 50%;
   background: var(--job-wash);
+  box-shadow: none;
 }
 
 input::-moz-range-thumb { border: 1px solid var(--job-ink); background: var(--job-wash) }
@@ -73,6 +81,6 @@ input::-moz-range-thumb { border: 1px solid var(--job-ink); background: var(--jo
 }
 
 @media (max-width: 30rem) {
-  label { flex-direction: column; gap: 0; line-height: 1.25 }
+  label { grid-template-columns: minmax(0, 1fr); line-height: 1.25 }
   label input { text-align: left }
 }

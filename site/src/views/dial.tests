@@ -1,0 +1,80 @@
+import test_tabs { BrowserTab, css, open_tab }
+import ../reader { all_clear, first_verdict, open_with, verdict }
+
+with test_tabs
+
+fn face() -> Text { css(".dial svg") }
+
+// The minutes at which a drawn band begins and ends, measured from its outline.
+fn ends_of(tab: BrowserTab, selector: Str, dial: Int) -> (Int, Int) {
+  outline = tab.attribute(css(selector), "d") else panic("a band has an outline")
+  numbers = outline.split(' ').list().filter_map(word => word.to_float())
+  minutes = [0, 14].map(at => {
+    degrees = numbers[at + 1].atan2(numbers[at]) * 57.29578 + 450.0
+    (degrees / 360.0 * F64(dial)).round().to_int_clamped(0, 2 * dial) % dial
+  })
+
+  (minutes[0], minutes[1])
+}
+
+test "the dial draws both runs, what they share and the suggested delay" {
+  tab = open_tab("/")
+  expect ends_of(tab, ".job-a .arc", 30) == (0, 14)
+  expect ends_of(tab, ".job-b .arc", 30) == (8, 18)
+  expect ends_of(tab, ".shared", 30) == (8, 14)
+  expect ends_of(tab, ".suggested", 30) == (14, 24)
+  expect tab.texts(css(".hub text")) == ["30", "minutes round", "6 shared"]
+  expect tab.texts(css(".numeral")) == ["0", "5", "10", "15", "20", "25"]
+}
+
+test "arcs that can't fit may overlap twice, and get no suggestion" {
+  tab = open_with(["30", "20", "0:25"], ["60", "18", "0:40"])
+  expect ends_of(tab, ".job-a .arc", 30) == (25, 15)
+  expect tab.count(css(".shared")) == 2 and tab.count(css(".suggested")) == 0
+  expect tab.texts(css(".state")) == ["8 shared"]
+}
+
+test "dragging an arc reworks the page as it goes, until it's let go" {
+  tab = open_tab("/")
+  tab.point_at(face(), 97.0, 31.5)  // Minute 9.
+  tab.pointer_down()
+  tab.point_at(face(), -41.5, 93.2)  // Minute 17.
+  expect tab.value("Report first starts") == "00:46" and verdict(tab) == all_clear
+  expect ends_of(tab, ".job-b .arc", 30) == (16, 26) and tab.count(css(".shared")) == 0
+  tab.pointer_up()
+  tab.point_at(face(), -100.0, 0.0)
+  expect tab.value("Report first starts") == "00:46"
+}
+
+test "Escape puts a dragged arc back" {
+  tab = open_tab("/")
+  tab.point_at(face(), 0.0, 140.0)  // Minute 15.
+  tab.pointer_down()
+  tab.point_at(face(), 121.2, 70.0)  // Minute 10.
+  expect tab.value("Backup first starts") == "01:25"
+  tab.press("escape")
+  tab.point_at(face(), 140.0, 0.0)
+  tab.pointer_up()
+  expect tab.value("Backup first starts") == "00:00"
+}
+
+test "a second finger is ignored, and a canceled touch changes nothing" {
+  tab = open_tab("/")
+  tab.finger_down(face(), 97.0, 31.5)
+  tab.finger_down(face(), 140.0, 0.0, finger: 2)
+  tab.finger_move(face(), 0.0, -140.0, finger: 2)
+  tab.finger_up(finger: 2)
+  tab.finger_move(face(), -41.5, 93.2)
+  expect tab.value("Backup first starts") == "00:00" and verdict(tab) == all_clear
+  tab.cancel_touch()
+  expect verdict(tab) == first_verdict
+}
+
+test "the arrow keys move an arc a minute at a time" {
+  tab = open_tab("/")
+  for _ in 0..5 { tab.press_in("Arc of Report", "right") }
+
+  expect tab.texts(css(".state")) == ["1 shared"]
+  tab.press_in("Arc of Backup", "left")
+  expect tab.texts(css(".state")) == ["all clear"]
+}
