@@ -73,6 +73,35 @@ h2 { margin: 0 0 0.4rem; font-size: 1.2rem; font-variant: small-caps; letter-spa
 .answer.is-clear :is(h2, strong) { color: var(--green) }
 .verdict { font-size: clamp(1.3rem, 4.6cqi, 1.85rem); line-height: 1.25; min-height: 2lh }
 
+.article {
+  display: grid;
+  grid-template-columns: minmax(0, 1fr) 13rem;
+  column-gap: 1.5rem;
+  padding: 1rem 0;
+  border-top: 1px solid var(--rule);
+}
+
+.article h2 { grid-column: 1 / -1 }
+.article-number, .caution { color: var(--red) }
+
+.margin {
+  padding-left: 1rem;
+  border-left: 3px double #c58a78;
+  font-size: 1rem;
+  font-variant-numeric: lining-nums tabular-nums;
+}
+
+.margin i { color: var(--faded); font-size: 0.92rem; line-height: 1.3; overflow-wrap: anywhere }
+.margin > i { display: block; margin-top: 0.3rem }
+.term { display: grid; grid-template-columns: 4.2rem minmax(0, 1fr); align-items: baseline; gap: 0.6rem }
+.figure { text-align: right; white-space: nowrap }
+.is-total .figure { border-top: 1px solid var(--ink); font-weight: 700 }
+
+@container (max-width: 34rem) {
+  .article { grid-template-columns: minmax(0, 1fr) }
+  .margin { margin: 0.25rem 0 0.25rem 1rem }
+}
+
 /* The fields and the dial stay beside the working, if the window is large enough to hold them. */
 @media screen and (width > 56rem) and (min-height: 36rem) {
   .question { position: sticky; top: 1rem }

@@ -3,6 +3,7 @@ import ./rules/schedule { Side }
 import ./views/answer { Answer }
 import ./views/dial { Dial }
 import ./views/job_fields { JobFields }
+import ./views/working { Fitting, Folding, Placing, Repeating }
 
 const config = site.Config { base: "./" }
 
@@ -22,6 +23,10 @@ view Page() {
     </section>
     <article class="working">
       <Answer/>
+      <Repeating/>
+      <Folding/>
+      <Placing/>
+      <Fitting/>
     </article>
   </main>
 }
