@@ -79,6 +79,7 @@ h2 { margin: 0 0 0.4rem; font-size: 1.2rem; font-variant: small-caps; letter-spa
   column-gap: 1.5rem;
   padding: 1rem 0;
   border-top: 1px solid var(--rule);
+  outline: none;
 }
 
 .article h2 { grid-column: 1 / -1 }
@@ -96,6 +97,42 @@ h2 { margin: 0 0 0.4rem; font-size: 1.2rem; font-variant: small-caps; letter-spa
 .term { display: grid; grid-template-columns: 4.2rem minmax(0, 1fr); align-items: baseline; gap: 0.6rem }
 .figure { text-align: right; white-space: nowrap }
 .is-total .figure { border-top: 1px solid var(--ink); font-weight: 700 }
+.sum + .sum { margin-top: 0.5rem }
+
+.try {
+  height: auto;
+  max-width: 100%;
+  padding: 0.25rem 0.8rem;
+  border: 1px solid var(--ink);
+  background: #fdf9ee;
+  box-shadow: 2px 2px 0 var(--rule);
+  color: var(--ink);
+  font-size: 1rem;
+  white-space: normal;
+}
+
+.try:hover, .answer .try { background: var(--ink); color: var(--paper) }
+.answer .try:hover { background: var(--red) }
+.choices { display: flex; flex-wrap: wrap; gap: 0.6rem; margin-bottom: 0.5rem }
+
+.options { margin: 0 0 0.6rem; padding: 0 }
+.options .try { flex: none }
+
+.options li {
+  display: flex;
+  align-items: center;
+  justify-content: space-between;
+  gap: 1rem;
+  margin-left: 1rem;
+  padding: 0.4rem 0;
+  font-size: 1rem;
+  line-height: 1.35;
+}
+
+.options li + li { border-top: 1px dotted var(--faded) }
+
+.trial { margin-bottom: 0.6rem; padding: 0.25rem 0.75rem; background: #2f623818; font-size: 1rem }
+.trial button { font: inherit; text-decoration: underline }
 
 @container (max-width: 34rem) {
   .article { grid-template-columns: minmax(0, 1fr) }

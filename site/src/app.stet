@@ -3,6 +3,7 @@ import ./rules/schedule { Side }
 import ./views/answer { Answer }
 import ./views/dial { Dial }
 import ./views/job_fields { JobFields }
+import ./views/remedy { Remedying }
 import ./views/working { Fitting, Folding, Placing, Repeating }
 
 const config = site.Config { base: "./" }
@@ -27,6 +28,7 @@ view Page() {
       <Folding/>
       <Placing/>
       <Fitting/>
+      <Remedying/>
     </article>
   </main>
 }

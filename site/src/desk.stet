@@ -5,7 +5,7 @@ import ./rules/arcs { shared_arcs }
 import ./rules/fold
 import ./rules/job { Job }
 import ./rules/pattern { collisions, pattern_of }
-import ./rules/remedies
+import ./rules/remedies { Remedy }
 import ./rules/schedule { Schedule, Side }
 
 pub var current = Problem {
@@ -37,3 +37,20 @@ pub fn set_amount(side: Side, which: Quantity, amount: Int) {
 pub fn nudge(side: Side, minutes: Int) {
   set_amount(side, :start, @jobs.job(side).moved(minutes).start)
 }
+
+// The schedule before and after the last remedy that was tried.
+var trial: (Schedule, Schedule)? = none
+
+// A remedy can be taken back until the jobs are changed again.
+pub live before_trial = if @trial is some((before, after)) and after == @jobs {
+  some(before)
+} else {
+  none
+}
+
+pub fn try_remedy(remedy: Remedy) {
+  @trial = (@jobs, remedy.after)
+  @current.schedule = remedy.after
+}
+
+pub fn undo_remedy() { @current.schedule = @before_trial else return }

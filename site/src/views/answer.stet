@@ -1,10 +1,11 @@
 import ../desk
 import ../text/words
 import ./print { Name }
+import ./trial { DelayButton, TrialNote }
 
 // The result in brief, for a reader who won't stay for the working.
 pub view Answer() {
-  <section class="answer" class.is-clear={desk.is_clear} aria-live="polite">
+  <section class="answer" class.is-clear={desk.is_clear} aria-live="polite" tabindex="-1">
     <h2>"Answer"</h2>
     if desk.listed.first() is some(first) {
       <p class="verdict">
@@ -20,11 +21,13 @@ pub view Answer() {
         "The first collision is at {words.moment(first.from)}. "
         "They meet {words.times(desk.listed.size)} in every {words.span(desk.whole.length)}."
       </p>
+      if desk.delays.first() is some(best) { <DelayButton remedy={best}/> }
     } else {
       <p class="verdict">
         "They " <strong>"never collide"</strong> ". Leave both start times just as they are."
       </p>
       <p>"The whole pattern lasts {words.span(desk.whole.length)}, and is clear throughout."</p>
+      <TrialNote/>
     }
   </section>
 }

@@ -9,7 +9,7 @@ pub view Name(side: Side) {
 
 // A numbered article of the working, with its figures in the margin.
 pub view Article(number: Int, title: Str, children: view(), margin: view()) {
-  <section class="article" id="article-{number}">
+  <section class="article" id="article-{number}" tabindex="-1">
     <h2><span class="article-number">"§ {number}."</span> " {title}"</h2>
     <div class="prose">children()</div>
     <div class="margin">margin()</div>

@@ -1,0 +1,136 @@
+// The fifth article, which says what to do about it.
+import ../desk
+import ../rules/arcs { arc_of }
+import ../rules/fold { gap, turn }
+import ../rules/remedies { Remedy, nearest_interval, shortenings }
+import ../rules/schedule { Side }
+import ../text/words { minutes, moment }
+import ./print { Article, Name, Term }
+import ./trial { DelayButton, TrialNote }
+
+pub view Remedying() {
+  if desk.is_clear {
+    <Leeway/>
+  } else if desk.delays is [best, other] {
+    <Delaying best={best} other={other}/>
+  } else {
+    <Shortening/>
+  }
+}
+
+view Leeway() {
+  <Article number={5} title="How much they may overrun">
+    <TrialNote/>
+    for side in Side.all {
+      job = desk.jobs.job(side)
+      leeway = gap(job, desk.jobs.job(side.other())) - job.length
+      <p>
+        <Name side={side}/>
+        if leeway == 0 {
+          " " <strong>"must not overrun"</strong> " at all, or it may run into "
+        } else {
+          " may overrun by " <strong>{minutes(leeway)}</strong> ", and still be clear of "
+        }
+        <Name side={side.other()}/> "."
+      </p>
+    }
+    view margin() {
+      for side in Side.all {
+        job = desk.jobs.job(side)
+        ahead = gap(job, desk.jobs.job(side.other()))
+        <div class="sum">
+          <Term amount={ahead} note="to the other arc"/>
+          <Term sign="−" amount={job.length} note={desk.current.name(side)}/>
+          <Term amount={ahead - job.length} note="in hand" is_total={true}/>
+        </div>
+      }
+    }
+  </Article>
+}
+
+view Delaying(best: Remedy, other: Remedy) {
+  start = desk.jobs.job(best.delayed).start
+
+  <Article number={5} title="The smallest delay">
+    <p>
+      "Turn the arc of " <Name side={best.delayed}/> " forward until it starts just where "
+      <Name side={other.delayed}/> " ends. That takes " <strong>{minutes(best.delay)}</strong>
+      ", and no less will do. Start it at {moment(start + best.delay)} instead of {moment(start)}."
+      if best.after.job(best.delayed).start != start + best.delay {
+        " That is past day 7, so the page will enter the run before it as the first."
+      }
+    </p>
+    <p>
+      "If " <Name side={other.delayed}/> " is to wait instead, it must wait {minutes(other.delay)}."
+    </p>
+    <div class="choices"><DelayButton remedy={best}/> <DelayButton remedy={other}/></div>
+    view margin() { <DelaySum remedy={best}/> }
+  </Article>
+}
+
+// The delay as a subtraction of two places on the dial, borrowing a turn if it has to.
+view DelaySum(remedy: Remedy) {
+  fixed = desk.jobs.job(remedy.delayed.other())
+  end = fixed.end_of(0) % desk.turn
+  start = arc_of(desk.jobs.job(remedy.delayed), desk.turn).from
+
+  <Term amount={end} note="{desk.current.name(remedy.delayed.other())} ends"/>
+  if end < start { <Term sign="+" amount={desk.turn} note="borrow a turn"/> }
+  <Term sign="−" amount={start} note="{desk.current.name(remedy.delayed)} starts"/>
+  <Term amount={remedy.delay} note="the delay" is_total={true}/>
+}
+
+view Shortening() {
+  live cuts = shortenings(desk.jobs)
+  live new_intervals = Side.all.filter_map(side => nearest_interval(desk.jobs, side))
+
+  <Article number={5} title="How much shorter the runs must be">
+    <p>
+      "Between them the runs must lose " <strong>{minutes(-desk.spare)}</strong> ". "
+      if @cuts.is_empty() {
+        "They would then have to share a single minute, which is finer than this page reckons."
+      } else {
+        "Then they will just fill the dial."
+      }
+    </p>
+    <Options kind="cuts" remedies={@cuts}/>
+    if not @new_intervals.is_empty() {
+      <p>"Or keep the runs, and take the nearest interval whose dial will hold them."</p>
+      <Options kind="intervals" remedies={@new_intervals}/>
+    }
+    view margin() {
+      <Term amount={desk.jobs.a.length + desk.jobs.b.length} note="the runs now"/>
+      <Term sign="−" amount={-desk.spare} note="to be cut"/>
+      <Term amount={desk.turn} note="the dial" is_total={true}/>
+    }
+  </Article>
+}
+
+view Options(kind: Literal, remedies: List<Remedy>) {
+  <ul class="options {kind}">
+    for at, remedy in remedies key at {
+      <li>
+        <span id="{kind}-{at}"><Instructions remedy={remedy}/></span>
+        <button class="try" aria-describedby="{kind}-{at}" on.click={desk.try_remedy(remedy)}>
+          "Try it"
+        </button>
+      </li>
+    }
+  </ul>
+}
+
+view Instructions(remedy: Remedy) {
+  for side in Side.all {
+    (now, then) = (desk.jobs.job(side), remedy.before.job(side))
+    if then.length != now.length { "Cut " <Name side={side}/> " to {minutes(then.length)}. " }
+    if then.interval != now.interval {
+      "Run " <Name side={side}/> " every {minutes(then.interval)}, "
+      "for a dial of {turn(remedy.before.a, remedy.before.b).with_commas()}. "
+    }
+  }
+  if remedy.delay == 0 {
+    "No delay is needed."
+  } else {
+    "Start " <Name side={remedy.delayed}/> " {minutes(remedy.delay)} later."
+  }
+}

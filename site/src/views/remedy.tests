@@ -1,0 +1,71 @@
+import test_tabs { css, open_tab }
+import ../reader { all_clear, figures, first_verdict, open_with, sentences, verdict }
+
+with test_tabs
+
+test "the smallest delay is worked out, tried and taken back" {
+  tab = open_tab("/")
+  expect sentences(tab, 5) == [
+    "Turn the arc of Report forward until it starts just where Backup ends. "
+      + "That takes 6 minutes, and no less will do. Start it at 00:44 instead of 00:38.",
+    "If Backup is to wait instead, it must wait 18 minutes.",
+  ]
+  expect figures(tab, 5) == ["14 Backup ends", "− 8 Report starts", "6 the delay"]
+  tab.click(css(".answer .try"))
+  expect verdict(tab) == all_clear and tab.value("Report first starts") == "00:44"
+  expect tab.texts(css(".answer .trial span")) == ["Report now first starts at 00:44, not 00:38."]
+  expect sentences(tab, 5) == [
+    "Backup must not overrun at all, or it may run into Report.",
+    "Report may overrun by 6 minutes, and still be clear of Backup.",
+  ]
+  tab.click(css(".answer button", text: "Put it back"))
+  expect verdict(tab) == first_verdict and not tab.is_visible("Put it back")
+}
+
+test "a remedy can't be taken back over a later change" {
+  tab = open_tab("/")
+  tab.click("Delay Backup by 18 minutes")
+  expect verdict(tab) == all_clear and tab.is_visible("Put it back")
+  tab.type("Report runs for", "9")
+  expect not tab.is_visible("Put it back")
+}
+
+test "a delay that passes the top of the dial borrows a turn" {
+  tab = open_with(["60", "10", "0:55"], ["60", "20", "0:58"])
+  expect figures(tab, 5)
+    == ["5 Backup ends", "+ 60 borrow a turn", "− 58 Report starts", "7 the delay"]
+}
+
+test "a delay past the end of the first week is still clear" {
+  tab = open_with(["60", "10", "0:55"], ["60", "20", "day 7, 23:58"])
+  expect sentences(tab, 5)[0].contains("Start it at 00:05 on day 8")
+  expect sentences(tab, 5)[0].ends_with("will enter the run before it as the first.")
+  tab.click(css(".answer .try"))
+  expect verdict(tab) == all_clear and tab.value("Report first starts") == "day 7, 23:05"
+}
+
+test "each cut and each new interval does what it says" {
+  tab = open_with(["60", "12", "0:00"], ["45", "9", "0:20"])
+  expect tab.texts(css(".options span")) == [
+    "Cut Backup to 8 minutes. Cut Report to 7 minutes. Start Report 3 minutes later.",
+    "Cut Backup to 6 minutes. Start Report 1 minute later.",
+    "Cut Report to 3 minutes. Start Report 7 minutes later.",
+    "Run Backup every 45 minutes, for a dial of 45. No delay is needed.",
+    "Run Report every 30 minutes, for a dial of 30. No delay is needed.",
+  ]
+  for option in ["cuts-0", "cuts-1", "cuts-2", "intervals-0", "intervals-1"] {
+    tab.click(css("#{option} + button"))
+    expect verdict(tab) == all_clear
+    tab.click(css("#article-5 button", text: "Put it back"))
+  }
+
+  tab.click(css("#cuts-2 + button"))
+  expect tab.texts(css(".answer .trial span"))
+    == ["Report now runs for 3 minutes, not 9.", "Report now first starts at 00:27, not 00:20."]
+}
+
+test "a dial of one minute has no cut to offer" {
+  tab = open_with(["60", "5", "0:00"], ["61", "5", "0:20"])
+  expect sentences(tab, 5)[0].starts_with("Between them the runs must lose 9 minutes. They would")
+  expect tab.count(css(".cuts li")) == 0 and tab.count(css(".intervals li")) == 2
+}
