@@ -10,7 +10,9 @@
   --rule: #c9b894;
   --red: #a32a1c;
   --blue: #27507a;
+  --blue-wash: #4b76a0;
   --ochre: #85600c;
+  --ochre-wash: #cf9f38;
   --green: #2f6238;
   --font-sans: "Iowan Old Style", "Palatino Linotype", Palatino, Georgia, "Liberation Serif", serif;
   --font-heading: var(--font-sans);
@@ -19,8 +21,8 @@
 
 html, body { background: #3a2c22 }
 
-.job-a { --job-ink: var(--blue); --job-wash: #4b76a0 }
-.job-b { --job-ink: var(--ochre); --job-wash: #cf9f38 }
+.job-a { --job-ink: var(--blue); --job-wash: var(--blue-wash) }
+.job-b { --job-ink: var(--ochre); --job-wash: var(--ochre-wash) }
 
 .book {
   display: grid;
@@ -82,7 +84,7 @@ h2 { margin: 0 0 0.4rem; font-size: 1.2rem; font-variant: small-caps; letter-spa
   outline: none;
 }
 
-.article h2 { grid-column: 1 / -1 }
+.article h2, .plate { grid-column: 1 / -1 }
 .article-number, .caution { color: var(--red) }
 
 .margin {

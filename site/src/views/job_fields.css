@@ -30,6 +30,7 @@ label {
 }
 
 label input {
+  grid-column: auto;
   padding-inline: 0.3rem;
   border-bottom: 1px dotted var(--faded);
   background: #fdf9ee;

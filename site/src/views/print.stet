@@ -7,12 +7,19 @@ pub view Name(side: Side) {
   <bdi class="name job-{side.name}">{desk.current.name(side)}</bdi>
 }
 
-// A numbered article of the working, with its figures in the margin.
-pub view Article(number: Int, title: Str, children: view(), margin: view()) {
+// A numbered article of the working, with its figures in the margin and any picture below.
+pub view Article(
+  number: Int,
+  title: Str,
+  children: view(),
+  margin: view(),
+  plate: view() = view() {},
+) {
   <section class="article" id="article-{number}" tabindex="-1">
     <h2><span class="article-number">"§ {number}."</span> " {title}"</h2>
     <div class="prose">children()</div>
     <div class="margin">margin()</div>
+    <div class="plate">plate()</div>
   </section>
 }
 

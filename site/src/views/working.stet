@@ -6,6 +6,7 @@ import ../rules/job { day }
 import ../rules/schedule { Side }
 import ../text/words { minutes, times }
 import ./print { Article, Division, Name, Term }
+import ./timelines { Overview, Strips }
 
 const year = 365 * day
 
@@ -33,6 +34,7 @@ pub view Repeating() {
       }
       <i>"The least common multiple."</i>
     }
+    view plate() { <Overview/> }
   </Article>
 }
 
@@ -65,6 +67,7 @@ pub view Folding() {
       }
       <i>"Divide by each remainder until nothing is left. The last divisor is the span."</i>
     }
+    view plate() { <Strips/> }
   </Article>
 }
 

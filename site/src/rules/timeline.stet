@@ -1,0 +1,59 @@
+// Which stretches of the timeline are pictured, and when the jobs are busy in them.
+import ./fold { turn }
+import ./job { Job }
+import ./pattern { pattern_of }
+
+const max_runs_pictured = 80
+const max_strips = 14
+
+pub data Span { from: Int, to: Int }
+
+pub fn Span.length(self) -> Int { @to - @from }
+
+fn Span.within(self, other: Span) -> Span? {
+  part = Span { from: max(@from, other.from), to: min(@to, other.to) }
+  if part.from < part.to { part } else { none }
+}
+
+pub fn busy(job: Job, window: Span) -> List<Span> {
+  // A job that outlasts its interval never rests, and may have thousands of runs going at once.
+  if job.length > job.interval {
+    return [Span { from: job.start, to: window.to }].filter_map(span => span.within(window))
+  }
+
+  var spans = List<Span>()
+  for run in job.runs_ended_by(window.from)..job.runs_started_before(window.to) {
+    spans.push(Span { from: job.start_of(run), to: job.end_of(run) })
+  }
+
+  spans.filter_map(span => span.within(window))
+}
+
+pub fn both_busy(a: Job, b: Job, window: Span) -> List<Span> {
+  busy(a, window).flat_map(span => busy(b, span))
+}
+
+// A whole pattern from the later first start, with a little before it. If that has too many runs
+// to make out, it's the part around the minute `focus`.
+pub fn overview(a: Job, b: Job, focus: Int) -> Span {
+  settled = max(a.start, b.start)
+  whole = Span {
+    from: max(0, settled - min(a.interval, b.interval)),
+    to: settled + pattern_of(a, b).length,
+  }
+
+  longest = max_runs_pictured * min(a.interval, b.interval)
+  if whole.length() <= longest { return whole }
+
+  from = max(whole.from, focus - longest / 2)
+  Span { from, to: from + longest }
+}
+
+// One pattern cut into turns of the dial, or as many as there's room for. One of them holds
+// `focus`.
+pub fn strips(a: Job, b: Job, focus: Int) -> List<Span> {
+  dial = turn(a, b)
+  count = min(pattern_of(a, b).length / dial, max_strips)
+  first = max(max(a.start, b.start) / dial, focus / dial - count * 3 / 4)
+  List.filled_by(count, at => Span { from: (first + at) * dial, to: (first + at + 1) * dial })
+}

@@ -1,0 +1,105 @@
+// The pictures of the timeline, straight and folded.
+import ../desk
+import ../rules/arcs { Arc, arc_of }
+import ../rules/timeline { Span, both_busy, busy, overview, strips }
+import ../text/words
+
+live settled = max(desk.jobs.a.start, desk.jobs.b.start)
+live focus = desk.listed.first()?.from else Int(@settled)
+
+// Where each kind of bar lies in a picture that's 10 high.
+table Lane | top: Int | height: Int {
+  a        | 1        | 4
+  b        | 5        | 4
+  both     | 0        | 10
+}
+
+// A picture of `window`, in which one unit across is a minute.
+view Frame(window: Span, children: view()) {
+  <svg
+    class="lanes"
+    viewBox="0 0 {window.length()} 10"
+    preserveAspectRatio="none"
+    aria-hidden="true"
+  >
+    children()
+  </svg>
+}
+
+view Bars(lane: Lane, spans: List<Span>, origin: Int = 0) {
+  <path
+    class="bars bars-{lane.name}"
+    d={
+      spans
+        .map(it => "M{it.from - origin} {lane.top}h{it.length()}v{lane.height}h{-it.length()}z")
+        .join("")
+    }
+  />
+}
+
+pub view Lanes(window: Span) {
+  (a, b) = (desk.jobs.a, desk.jobs.b)
+
+  <Frame window={window}>
+    <Bars lane={:a} spans={busy(a, window)} origin={window.from}/>
+    <Bars lane={:b} spans={busy(b, window)} origin={window.from}/>
+    <Bars lane={:both} spans={both_busy(a, b, window)} origin={window.from}/>
+  </Frame>
+}
+
+pub view Overview() {
+  window = overview(desk.jobs.a, desk.jobs.b, @focus)
+  is_whole = window.from <= @settled and window.to == @settled + desk.whole.length
+
+  <figure class="overview">
+    <div class="ends">
+      <span>{words.stamp(window.from)}</span><span>{words.stamp(window.to)}</span>
+    </div>
+    <Lanes window={window}/>
+    if is_whole {
+      <div
+        class="brace"
+        style.width="{100.0 * F64(desk.whole.length) / F64(window.length())}%"
+      ></div>
+    }
+    <figcaption>
+      if is_whole {
+        "One whole pattern, from {words.moment(@settled)}, when both jobs have begun."
+      } else {
+        "Part of the pattern, which is too long to draw."
+      }
+      if not desk.is_clear { " Collisions are red." }
+    </figcaption>
+  </figure>
+}
+
+// An arc laid flat. The frame cuts off what passes its end, and the second span brings that round.
+fn unrolled(arc: Arc, dial: Int) -> List<Span> {
+  [arc.from, arc.from - dial]
+    .map(from => Span { from, to: from + arc.length })
+    .filter(span => span.to > 0)
+}
+
+pub view Strips() {
+  (a, b, dial) = (desk.jobs.a, desk.jobs.b, desk.turn)
+  shown = strips(a, b, @focus)
+  total = desk.whole.length / dial
+
+  <figure class="strips">
+    for at, strip in shown key at {
+      <div class="strip"><span>{words.stamp(strip.from)}</span><Lanes window={strip}/></div>
+    }
+    <div class="strip stacked">
+      <span>"stacked"</span>
+      <Frame window={Span { from: 0, to: dial }}>
+        <Bars lane={:a} spans={unrolled(arc_of(a, dial), dial)}/>
+        <Bars lane={:b} spans={unrolled(arc_of(b, dial), dial)}/>
+        <Bars lane={:both} spans={desk.shared.flat_map(arc => unrolled(arc, dial))}/>
+      </Frame>
+    </div>
+    <figcaption>
+      "The pattern makes {words.counted(total, "strip")} of {words.minutes(dial)}."
+      if shown.size < total { " Here are {shown.size} of them, and the stack of them all." }
+    </figcaption>
+  </figure>
+}
