@@ -136,6 +136,11 @@ h2 { margin: 0 0 0.4rem; font-size: 1.2rem; font-variant: small-caps; letter-spa
 .trial { margin-bottom: 0.6rem; padding: 0.25rem 0.75rem; background: #2f623818; font-size: 1rem }
 .trial button { font: inherit; text-decoration: underline }
 
+.ledger { --row-background: transparent; --border: var(--rule); margin-top: 0.75rem }
+.ledger :is(div, table, th, td) { background: none; color: var(--ink); font-size: 1rem }
+.ledger th { border-bottom: 1px solid var(--ink); font-variant: small-caps }
+.ledger td { padding-block: 0.3rem; font-variant-numeric: lining-nums tabular-nums }
+
 @container (max-width: 34rem) {
   .article { grid-template-columns: minmax(0, 1fr) }
   .margin { margin: 0.25rem 0 0.25rem 1rem }

@@ -3,6 +3,7 @@ import ./rules/schedule { Side }
 import ./views/answer { Answer }
 import ./views/dial { Dial }
 import ./views/job_fields { JobFields }
+import ./views/ledger { Listing }
 import ./views/remedy { Remedying }
 import ./views/working { Fitting, Folding, Placing, Repeating }
 
@@ -29,6 +30,7 @@ view Page() {
       <Placing/>
       <Fitting/>
       <Remedying/>
+      <Listing/>
     </article>
   </main>
 }

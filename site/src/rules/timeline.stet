@@ -15,6 +15,10 @@ fn Span.within(self, other: Span) -> Span? {
   if part.from < part.to { part } else { none }
 }
 
+pub fn run_span(job: Job, run: Int) -> Span {
+  Span { from: job.start_of(run), to: job.end_of(run) }
+}
+
 pub fn busy(job: Job, window: Span) -> List<Span> {
   // A job that outlasts its interval never rests, and may have thousands of runs going at once.
   if job.length > job.interval {
@@ -23,7 +27,7 @@ pub fn busy(job: Job, window: Span) -> List<Span> {
 
   var spans = List<Span>()
   for run in job.runs_ended_by(window.from)..job.runs_started_before(window.to) {
-    spans.push(Span { from: job.start_of(run), to: job.end_of(run) })
+    spans.push(run_span(job, run))
   }
 
   spans.filter_map(span => span.within(window))

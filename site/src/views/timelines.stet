@@ -1,7 +1,8 @@
 // The pictures of the timeline, straight and folded.
 import ../desk
 import ../rules/arcs { Arc, arc_of }
-import ../rules/timeline { Span, both_busy, busy, overview, strips }
+import ../rules/pattern { Collision }
+import ../rules/timeline { Span, both_busy, busy, overview, run_span, strips }
 import ../text/words
 
 live settled = max(desk.jobs.a.start, desk.jobs.b.start)
@@ -37,7 +38,7 @@ view Bars(lane: Lane, spans: List<Span>, origin: Int = 0) {
   />
 }
 
-pub view Lanes(window: Span) {
+view Lanes(window: Span) {
   (a, b) = (desk.jobs.a, desk.jobs.b)
 
   <Frame window={window}>
@@ -102,4 +103,20 @@ pub view Strips() {
       if shown.size < total { " Here are {shown.size} of them, and the stack of them all." }
     </figcaption>
   </figure>
+}
+
+// The two runs that make one collision.
+pub view Meeting(collision: Collision) {
+  (a, b) = (run_span(desk.jobs.a, collision.a_run), run_span(desk.jobs.b, collision.b_run))
+  window = Span { from: min(a.from, b.from), to: max(a.to, b.to) }
+
+  <Frame window={window}>
+    <Bars lane={:a} spans={[a]} origin={window.from}/>
+    <Bars lane={:b} spans={[b]} origin={window.from}/>
+    <Bars
+      lane={:both}
+      spans={[Span { from: collision.from, to: collision.to }]}
+      origin={window.from}
+    />
+  </Frame>
 }

@@ -1,0 +1,31 @@
+import test_tabs { css, open_tab }
+import ../reader { figures, open_with, sentences }
+
+with test_tabs
+
+test "each collision is listed, and they add up to what the dial shares" {
+  tab = open_with(["30", "20", "0:25"], ["60", "18", "23:40"])
+  expect tab.texts(css("tbody tr")) == ["1 23:40 5 min day 2, 00:40", "2 23:55 3 min day 2, 00:55"]
+  expect figures(tab, 6) == ["8 minutes in the list", "8 shared on the dial"]
+  expect tab.attribute(css("tbody tr:first-child .bars-a"), "d") == "M0 1h20v4h-20z"
+  expect tab.attribute(css("tbody tr:first-child .bars-b"), "d") == "M15 5h18v4h-18z"
+  expect tab.attribute(css("tbody tr:first-child .bars-both"), "d") == "M15 0h5v10h-5z"
+}
+
+test "jobs that are clear have no list" {
+  tab = open_tab("/")
+  expect tab.texts(css("tbody tr")) == ["1 04:38 6 min 10:38"]
+  tab.type("Report first starts", "0:44")
+  expect tab.count(css("tbody tr")) == 0
+  expect sentences(tab, 6) == ["Go through the whole pattern, run by run. There are none."]
+}
+
+test "a long list has pages, and one that shrinks isn't left on an empty page" {
+  tab = open_with(["10", "1", "0:00"], ["1 day", "2h", "1:00"])
+  expect tab.count(css("tbody tr")) == 10
+  tab.click("Next page")
+  expect tab.texts(css("tbody tr"))
+    == ["11 02:40 1 min day 2, 02:40", "12 02:50 1 min day 2, 02:50"]
+  tab.type("Report runs for", "5")
+  expect tab.texts(css("tbody tr")) == ["1 01:00 1 min day 2, 01:00"]
+}
