@@ -141,6 +141,10 @@ h2 { margin: 0 0 0.4rem; font-size: 1.2rem; font-variant: small-caps; letter-spa
 .ledger th { border-bottom: 1px solid var(--ink); font-variant: small-caps }
 .ledger td { padding-block: 0.3rem; font-variant-numeric: lining-nums tabular-nums }
 
+.notice { padding: 0.25rem 0.75rem; border: 1px solid; color: var(--red) }
+.colophon { padding-top: 1rem; border-top: 4px double var(--ink) }
+.colophon > p { color: var(--faded); font-size: 0.95rem; font-style: italic }
+
 @container (max-width: 34rem) {
   .article { grid-template-columns: minmax(0, 1fr) }
   .margin { margin: 0.25rem 0 0.25rem 1rem }
@@ -160,4 +164,11 @@ h2 { margin: 0 0 0.4rem; font-size: 1.2rem; font-variant: small-caps; letter-spa
 @media (max-width: 56rem) {
   .book { grid-template-columns: minmax(0, 42rem); justify-content: center; padding-inline: 1rem }
   .working { padding: 1rem 0 0; border: 0 }
+}
+
+@media print {
+  html, body, .book { background: none; box-shadow: none }
+  .book { display: block; padding: 0 }
+  .article, .dial { break-inside: avoid }
+  .try, .trial button { display: none }
 }

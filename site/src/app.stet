@@ -1,6 +1,8 @@
 import site
+import ./desk
 import ./rules/schedule { Side }
 import ./views/answer { Answer }
+import ./views/colophon { Colophon }
 import ./views/dial { Dial }
 import ./views/job_fields { JobFields }
 import ./views/ledger { Listing }
@@ -24,6 +26,11 @@ view Page() {
       <Dial/>
     </section>
     <article class="working">
+      if desk.is_link_damaged {
+        <p class="notice" role="alert">
+          "That link could not be read, so this is the first example."
+        </p>
+      }
       <Answer/>
       <Repeating/>
       <Folding/>
@@ -31,6 +38,7 @@ view Page() {
       <Fitting/>
       <Remedying/>
       <Listing/>
+      <Colophon/>
     </article>
   </main>
 }

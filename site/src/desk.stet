@@ -1,4 +1,7 @@
 // The page's state. All that it shows is derived from one problem, so no two parts can drift apart.
+// That problem is kept in the address, so it can be reloaded, shared, and undone with Back.
+import router
+import ./link
 import ./problem { Problem }
 import ./quantity { Quantity }
 import ./rules/arcs { shared_arcs }
@@ -8,7 +11,7 @@ import ./rules/pattern { collisions, pattern_of }
 import ./rules/remedies { Remedy }
 import ./rules/schedule { Schedule, Side }
 
-pub var current = Problem {
+const first_example = Problem {
   a_name: "Backup",
   b_name: "Report",
   schedule: Schedule {
@@ -16,6 +19,13 @@ pub var current = Problem {
     b: Job { interval: 120, length: 10, start: 38 },
   },
 }
+
+live linked = link.read(router.query("a") else "", router.query("b") else "")
+
+pub live is_link_damaged =
+  @linked is none and ["a", "b"].any(name => router.query(name) is not none)
+
+pub live current = @linked else first_example
 
 pub live jobs = @current.schedule
 pub live turn = fold.turn(@jobs.a, @jobs.b)
@@ -27,10 +37,20 @@ pub live shared = shared_arcs(@jobs.a, @jobs.b)
 pub live shared_minutes = @shared.sum(arc => arc.length)
 pub live delays = remedies.delays(@jobs)
 
-pub fn rename(side: Side, name: Str) { @current = @current.with_name(side, name) }
+pub fn rename(side: Side, name: Str) {
+  router.step(link.write(@current.with_name(side, name)), name: "{side.name} name")
+}
+
+// Changes in a row from the same `control` make one step in the browser's history.
+fn reschedule(schedule: Schedule, control: Str = "") {
+  if schedule != @jobs {
+    router.step(link.write(Problem { ..@current, schedule }), name: control)
+  }
+}
 
 pub fn set_amount(side: Side, which: Quantity, amount: Int) {
-  @current.schedule = @jobs.with_job(side, which.set_in(@jobs.job(side), amount))
+  changed = which.set_in(@jobs.job(side), amount)
+  reschedule(@jobs.with_job(side, changed), control: "{side.name} {which.name}")
 }
 
 // Moves all of a job's runs later, or earlier if `minutes` is negative.
@@ -50,7 +70,7 @@ pub live before_trial = if @trial is some((before, after)) and after == @jobs {
 
 pub fn try_remedy(remedy: Remedy) {
   @trial = (@jobs, remedy.after)
-  @current.schedule = remedy.after
+  reschedule(remedy.after)
 }
 
-pub fn undo_remedy() { @current.schedule = @before_trial else return }
+pub fn undo_remedy() { reschedule(@before_trial else return) }

@@ -1,0 +1,32 @@
+// A problem as an address, such as "?a=90,14,0,Backup&b=120,10,38,Report".
+import ./problem { Problem, max_name_length }
+import ./rules/job { Job, Minutes, Start }
+import ./rules/schedule { Schedule }
+
+pub fn write(problem: Problem) -> Href {
+  (a, b) = (problem.schedule.a, problem.schedule.b)
+  (first, second) = (problem.a_name, problem.b_name)
+  "?a={a.interval},{a.length},{a.start},{first}&b={b.interval},{b.length},{b.start},{second}"
+}
+
+// Reads the values of the address's two parameters.
+pub fn read(first: Str, second: Str) -> Problem? {
+  (a_name, a) = try read_job(first)
+  (b_name, b) = try read_job(second)
+  Problem { a_name, b_name, schedule: Schedule { a, b } }
+}
+
+// The name comes last, since it may have commas of its own.
+fn read_job(text: Str) -> (Text, Job)? {
+  parts = text.split(',').list()
+  [interval, length, start, ..] = parts else return none
+  name = parts[3..].join(",")
+  if name.char_count() > max_name_length { return none }
+  job = Job {
+    interval: try Minutes.of(try interval.to_int()),
+    length: try Minutes.of(try length.to_int()),
+    start: try Start.of(try start.to_int()),
+  }
+
+  (name, job)
+}

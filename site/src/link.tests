@@ -1,0 +1,34 @@
+import test_tabs { css, open_tab }
+import ./reader { all_clear, first_verdict, verdict }
+
+test "a job that's incomplete or out of range isn't read" {
+  text = each("", "60,5", "0,5,0,A", "60,0,0,A", "60,5,-1,A", "60,5,10080,A", "x,5,0,A")
+  expect read(text, "60,5,0,B") is none and read("60,5,0,B", text) is none
+}
+
+test "the work survives a reload, and a copied link opens it elsewhere" with test_tabs {
+  tab = open_tab("/")
+  tab.type("Report first starts", "0:44")
+  tab.type("First job's name", " R&D, 5% + #é ")
+  tab.reload()
+  tab.click("Copy a link to this working")
+  address = tab.copied() else panic("nothing was copied")
+  other = open_tab("/?{address.cut('?').1 else ""}", browser: "phone")
+  expect other.value("First job's name") == " R&D, 5% + #é " and verdict(other) == all_clear
+}
+
+test "Back takes back all the nudges of one arc" with test_tabs {
+  tab = open_tab("/")
+  for _ in 0..6 { tab.press_in("Arc of Report", "right") }
+
+  expect verdict(tab) == all_clear
+  tab.back()
+  expect verdict(tab) == first_verdict
+}
+
+test "a damaged link says so, until something is entered" with test_tabs {
+  tab = open_tab("/?a=60,5,0,Sync&b=45,")
+  expect tab.count(css(".notice")) == 1 and verdict(tab) == first_verdict
+  tab.type("Report runs for", "9")
+  expect tab.count(css(".notice")) == 0
+}
