@@ -42,12 +42,29 @@ html, body { background: #3a2c22 }
 .title {
   grid-column: 1 / -1;
   margin-bottom: 1rem;
-  padding-bottom: 0.6rem;
+  padding-bottom: 0.35rem;
   border-bottom: 4px double var(--ink);
   text-align: center;
 }
 
 .title p { margin: 0; color: var(--faded); font-style: italic; text-wrap: balance }
+
+.title nav {
+  display: flex;
+  flex-wrap: wrap;
+  justify-content: center;
+  gap: 0.1rem 1.25rem;
+  margin-top: 0.5rem;
+  padding-top: 0.35rem;
+  border-top: 1px solid var(--ink);
+  color: var(--faded);
+  font-size: 1rem;
+}
+
+.title a { color: var(--ink); text-decoration: underline var(--rule) }
+.example { counter-increment: example }
+.example::before { content: counter(example, upper-roman) ". " }
+.title a:is(:hover, [aria-current]) { color: var(--red); text-decoration-color: var(--red) }
 
 h1 {
   margin: 0;

@@ -7,16 +7,14 @@ import ./views/dial { Dial }
 import ./views/job_fields { JobFields }
 import ./views/ledger { Listing }
 import ./views/remedy { Remedying }
+import ./views/title { Title }
 import ./views/working { Fitting, Folding, Placing, Repeating }
 
 const config = site.Config { base: "./" }
 
 view Page() {
   <main class="book light">
-    <header class="title">
-      <h1>"When Two Jobs Meet"</h1>
-      <p>"To find when two repeating jobs collide, and whether any delay will part them."</p>
-    </header>
+    <Title/>
     <section class="question" aria-label="The two jobs">
       <div class="jobs">
         for side in Side.all {

@@ -1,31 +1,22 @@
 // The page's state. All that it shows is derived from one problem, so no two parts can drift apart.
 // That problem is kept in the address, so it can be reloaded, shared, and undone with Back.
 import router
+import ./examples
 import ./link
 import ./problem { Problem }
 import ./quantity { Quantity }
 import ./rules/arcs { shared_arcs }
 import ./rules/fold
-import ./rules/job { Job }
 import ./rules/pattern { collisions, pattern_of }
 import ./rules/remedies { Remedy }
 import ./rules/schedule { Schedule, Side }
-
-const first_example = Problem {
-  a_name: "Backup",
-  b_name: "Report",
-  schedule: Schedule {
-    a: Job { interval: 90, length: 14, start: 0 },
-    b: Job { interval: 120, length: 10, start: 38 },
-  },
-}
 
 live linked = link.read(router.query("a") else "", router.query("b") else "")
 
 pub live is_link_damaged =
   @linked is none and ["a", "b"].any(name => router.query(name) is not none)
 
-pub live current = @linked else first_example
+pub live current = @linked else examples.all[0].problem
 
 pub live jobs = @current.schedule
 pub live turn = fold.turn(@jobs.a, @jobs.b)

@@ -3,7 +3,7 @@
 /* The dial takes the height that the fields leave, so that both stay in sight. */
 svg {
   display: block;
-  width: min(100%, clamp(17rem, 100svh - 23rem, 28rem));
+  width: min(100%, clamp(17rem, 100svh - 26rem, 28rem));
   margin: 0 auto;
   overflow: visible;
   touch-action: none;
