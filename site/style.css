@@ -25,6 +25,14 @@ html, body { background: #3a2c22 }
 .job-b { --job-ink: var(--ochre); --job-wash: var(--ochre-wash) }
 
 .book {
+  /* Stet's table and toasts take their colors from these. */
+  --background: var(--paper);
+  --card: #fdf9ee;
+  --popover: #fdf9ee;
+  --accent: #e9dcbc;
+  --muted: #efe4c8;
+  --border: var(--rule);
+
   display: grid;
   grid-template-columns: minmax(0, 30rem) minmax(0, 1fr);
   align-items: start;
@@ -87,7 +95,8 @@ h2 { margin: 0 0 0.4rem; font-size: 1.2rem; font-variant: small-caps; letter-spa
 .working p { margin: 0 0 0.6rem }
 .name { color: var(--job-ink); font-weight: 700; overflow-wrap: anywhere }
 
-.answer { padding-bottom: 0.75rem; outline: none }
+/* The answer holds its height, so that the working doesn't jump while an arc is dragged. */
+.answer { min-height: 12.75rem; padding-bottom: 0.75rem; outline: none }
 .answer h2, .answer strong { color: var(--red) }
 .answer.is-clear :is(h2, strong) { color: var(--green) }
 .verdict { font-size: clamp(1.3rem, 4.6cqi, 1.85rem); line-height: 1.25; min-height: 2lh }
@@ -153,7 +162,7 @@ h2 { margin: 0 0 0.4rem; font-size: 1.2rem; font-variant: small-caps; letter-spa
 .trial { margin-bottom: 0.6rem; padding: 0.25rem 0.75rem; background: #2f623818; font-size: 1rem }
 .trial button { font: inherit; text-decoration: underline }
 
-.ledger { --row-background: transparent; --border: var(--rule); margin-top: 0.75rem }
+.ledger { --row-background: transparent; margin-top: 0.75rem }
 .ledger :is(div, table, th, td) { background: none; color: var(--ink); font-size: 1rem }
 .ledger th { border-bottom: 1px solid var(--ink); font-variant: small-caps }
 .ledger td { padding-block: 0.3rem; font-variant-numeric: lining-nums tabular-nums }
@@ -165,6 +174,7 @@ h2 { margin: 0 0 0.4rem; font-size: 1.2rem; font-variant: small-caps; letter-spa
 @container (max-width: 34rem) {
   .article { grid-template-columns: minmax(0, 1fr) }
   .margin { margin: 0.25rem 0 0.25rem 1rem }
+  .ledger :is(th, td):nth-child(5) { display: none }
 }
 
 /* The fields and the dial stay beside the working, if the window is large enough to hold them. */
@@ -181,6 +191,7 @@ h2 { margin: 0 0 0.4rem; font-size: 1.2rem; font-variant: small-caps; letter-spa
 @media (max-width: 56rem) {
   .book { grid-template-columns: minmax(0, 42rem); justify-content: center; padding-inline: 1rem }
   .working { padding: 1rem 0 0; border: 0 }
+  .title p, .title nav { font-size: 0.92rem; column-gap: 0.75rem }
 }
 
 @media print {

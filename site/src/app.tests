@@ -60,3 +60,12 @@ test "the sentences can tell the jobs apart whatever they're called" {
   tab.type("Second job's name", "Backup")
   expect verdict(tab) == "They collide. Start Backup B 6 minutes later, and they never will."
 }
+
+test "the largest problem, with the longest names, fits a phone" {
+  set_time_limit(120s)
+  tab = open_tab("/?a=10080,10080,0,{"W".repeat(24)}&b=10079,10080,10079,{"M".repeat(24)}")
+  tab.resize(360, 800)
+  expect tab.has_text(css(".answer"), "They meet 20,159 times in every 70,553 days.")
+  expect tab.has_text(css("#article-1"), "That is about 193 years.")
+  expect not tab.overflows_horizontally(css("html"))
+}

@@ -6,6 +6,9 @@ import ./job { Job, begins }
 // `length` minutes of the dial, clockwise from minute `from`. It may pass over the top.
 pub data Arc { from: Int, length: Int }
 
+// The minute at which an arc ends. One that ends at the top has gone the full turn.
+pub fn Arc.end(self, dial: Int) -> Int { (@from + @length - 1) % dial + 1 }
+
 spec fn lies_on(arc: Arc, dial: Int) -> Bool { 0 <= arc.from < dial and 1 <= arc.length <= dial }
 
 spec fn covers(arc: Arc, minute: Int, dial: Int) -> Bool {

@@ -33,6 +33,7 @@ pub fn short_span(total: Int) -> Text {
   if total <= 2 * hour { return "{total} min" }
   (days, hours, rest) = days_hours_minutes(total)
   parts = [(days, "d"), (hours, "h"), (rest, "min")].filter(part => part.0 > 0)
+  if parts.size == 3 { return "{days}d {hours}h {rest}m" }
   parts.map(((count, unit)) => "{count} {unit}").join(" ")
 }
 

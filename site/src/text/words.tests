@@ -5,7 +5,7 @@ expect span(278) == "4 hours 38 minutes"
 expect span(1441) == "1 day 1 minute"
 expect span(101_596_320) == "70,553 days"
 expect short_span(120) == "120 min"
-expect short_span(10_079) == "6 d 23 h 59 min"
+expect short_span(10_079) == "6d 23h 59m"
 expect stamp(1439) == "23:59"
 expect stamp(1440) == "day 2, 00:00"
 expect moment(2885) == "00:05 on day 3"

@@ -21,7 +21,19 @@ pub view Answer() {
         "The first collision is at {words.moment(first.from)}. "
         "They meet {words.times(desk.listed.size)} in every {words.span(desk.whole.length)}."
       </p>
-      if desk.delays.first() is some(best) { <DelayButton remedy={best}/> }
+      if desk.delays.first() is some(best) {
+        <DelayButton remedy={best}/>
+      } else {
+        <button
+          class="try"
+          on.click={
+            Window.scroll_to("article-5")
+            Window.focus("article-5")
+          }
+        >
+          "See what can be done"
+        </button>
+      }
     } else {
       <p class="verdict">
         "They " <strong>"never collide"</strong> ". Leave both start times just as they are."

@@ -1,9 +1,10 @@
 .dial { margin: 0.25rem 0 0 }
 
-/* The dial takes the height that the fields leave, so that both stay in sight. */
+/* The dial takes the height that the fields leave, so that both stay in sight. On a phone, it
+   leaves room at its sides for a thumb to scroll by. */
 svg {
   display: block;
-  width: min(100%, clamp(17rem, 100svh - 26rem, 28rem));
+  width: min(100%, 78vw, clamp(17rem, 100svh - 26rem, 28rem));
   margin: 0 auto;
   overflow: visible;
   touch-action: none;

@@ -126,7 +126,10 @@ view Face() {
       />
       if tick.is_numbered {
         (x, y) = point(angle, F64(rim_radius + 22))
-        <text class="numeral" x={x} y={y}>"{tick.minute}"</text>
+
+        // A wider number stands further out at the sides, to keep off the rim.
+        stretch = if tick.minute >= 1000 { 1.04 } else if tick.minute >= 100 { 1.02 } else { 1.0 }
+        <text class="numeral" x={x * stretch} y={y}>"{tick.minute}"</text>
       }
     }
   </g>

@@ -7,8 +7,6 @@ import ../text/words
 import ./print { Article, Term }
 import ./timelines { Meeting }
 
-const page_size = 10
-
 data Entry { number: Int, collision: Collision }
 Entry is fields.Fields
 
@@ -46,11 +44,18 @@ pub view Listing() {
 
 view Ledger() {
   var wanted_page = 1
+  var page_size = 10
+
+  task turn_back {
+    restart on desk.jobs
+
+    @wanted_page = 1
+  }
 
   // A pattern can have twenty thousand collisions, so the table is given one page at a time.
-  live page = max(1, min(@wanted_page, desk.listed.size.ceil_div(page_size)))
-  live skipped = (@page - 1) * page_size
-  live entries = List.filled_by(min(page_size, desk.listed.size - @skipped), at => {
+  live page = max(1, min(@wanted_page, desk.listed.size.ceil_div(@page_size)))
+  live skipped = (@page - 1) * @page_size
+  live entries = List.filled_by(min(@page_size, desk.listed.size - @skipped), at => {
     Entry { number: @skipped + at + 1, collision: desk.listed[@skipped + at] }
   })
 
@@ -62,9 +67,9 @@ view Ledger() {
     @entries,
     entry => "{entry.number}",
     @columns,
-    Query { page: @page, page_size },
+    Query { page: @page, page_size: @page_size },
     server_total: desk.listed.size,
-    on.query: @wanted_page = value.page,
+    on.query: (@wanted_page, @page_size) = (value.page, value.page_size),
   )
 
   <div class="ledger">
@@ -79,6 +84,6 @@ view Ledger() {
         }
       }
     </data_table.Table>
-    if desk.listed.size > page_size { <data_table.Footer table={@table}/> }
+    if desk.listed.size > @page_size { <data_table.Footer table={@table}/> }
   </div>
 }

@@ -28,4 +28,12 @@ test "a long list has pages, and one that shrinks isn't left on an empty page" {
     == ["11 02:40 1 min day 2, 02:40", "12 02:50 1 min day 2, 02:50"]
   tab.type("Report runs for", "5")
   expect tab.texts(css("tbody tr")) == ["1 01:00 1 min day 2, 01:00"]
+  tab.type("Report runs for", "2h")
+  expect tab.count(css("tbody tr")) == 10
+}
+
+test "a page can hold more rows" {
+  tab = open_with(["10", "1", "0:00"], ["1 day", "2h", "1:00"])
+  tab.type("Rows per page", "25")
+  expect tab.count(css("tbody tr")) == 12
 }

@@ -71,7 +71,7 @@ view Delaying(best: Remedy, other: Remedy) {
 // The delay as a subtraction of two places on the dial, borrowing a turn if it has to.
 view DelaySum(remedy: Remedy) {
   fixed = desk.jobs.job(remedy.delayed.other())
-  end = fixed.end_of(0) % desk.turn
+  end = arc_of(fixed, desk.turn).end(desk.turn)
   start = arc_of(desk.jobs.job(remedy.delayed), desk.turn).from
 
   <Term amount={end} note="{desk.current.name(remedy.delayed.other())} ends"/>

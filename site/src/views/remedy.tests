@@ -36,6 +36,18 @@ test "a delay that passes the top of the dial borrows a turn" {
     == ["5 Backup ends", "+ 60 borrow a turn", "− 58 Report starts", "7 the delay"]
 }
 
+test "an arc that ends at the top has the same end in the sentences and in the sum" {
+  tab = open_with(["60", "10", "0:50"], ["60", "20", "0:58"])
+  expect sentences(tab, 3)[0].ends_with("Its arc ends at 60.")
+  expect figures(tab, 5) == ["60 Backup ends", "− 58 Report starts", "2 the delay"]
+}
+
+test "a double click tries a delay once, and doesn't take it back" {
+  tab = open_tab("/")
+  tab.double_click(css(".answer .try"))
+  expect tab.value("Report first starts") == "00:44"
+}
+
 test "a delay past the end of the first week is still clear" {
   tab = open_with(["60", "10", "0:55"], ["60", "20", "day 7, 23:58"])
   expect sentences(tab, 5)[0].contains("Start it at 00:05 on day 8")
@@ -66,6 +78,8 @@ test "each cut and each new interval does what it says" {
 
 test "a dial of one minute has no cut to offer" {
   tab = open_with(["60", "5", "0:00"], ["61", "5", "0:20"])
+  tab.click("See what can be done")
+  expect tab.is_focused(css("#article-5"))
   expect sentences(tab, 5)[0].starts_with("Between them the runs must lose 9 minutes. They would")
   expect tab.count(css(".cuts li")) == 0 and tab.count(css(".intervals li")) == 2
 }

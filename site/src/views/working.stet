@@ -1,6 +1,6 @@
 // The first four articles, which go from the two intervals to whether the arcs can fit.
 import ../desk
-import ../rules/arcs { Arc, arc_of }
+import ../rules/arcs { arc_of }
 import ../rules/fold { gap }
 import ../rules/job { day }
 import ../rules/schedule { Side }
@@ -71,9 +71,6 @@ pub view Folding() {
   </Article>
 }
 
-// The minute at which an arc ends. One that ends at the top has gone the full turn.
-fn end_of(arc: Arc, dial: Int) -> Text { ((arc.from + arc.length - 1) % dial + 1).with_commas() }
-
 pub view Placing() {
   <Article number={3} title="Placing the arcs">
     for side in Side.all {
@@ -99,9 +96,9 @@ view Placement(side: Side) {
     if arc.length == desk.turn {
       "Its arc goes all the way round."
     } else if arc.from + arc.length > desk.turn {
-      "Its arc passes the top, and ends at {end_of(arc, desk.turn)}."
+      "Its arc passes the top, and ends at {arc.end(desk.turn).with_commas()}."
     } else {
-      "Its arc ends at {end_of(arc, desk.turn)}."
+      "Its arc ends at {arc.end(desk.turn).with_commas()}."
     }
     if placed.length > placed.interval {
       " " <em class="caution">"Take care: it is still running when its own next run starts."</em>
@@ -116,7 +113,9 @@ view Sharing() {
     if desk.shared_minutes == desk.turn {
       "The arcs share " <strong>"the whole dial"</strong> ". So the jobs collide."
     } else if not desk.is_clear {
-      places = desk.shared.map(arc => "from {arc.from.with_commas()} to {end_of(arc, desk.turn)}")
+      places = desk.shared.map(
+        arc => "from {arc.from.with_commas()} to {arc.end(desk.turn).with_commas()}"
+      )
       "The arcs share " <strong>{minutes(desk.shared_minutes)}</strong>
       ", {places.join(" and ")}. So the jobs collide."
     } else if gap(a, b) == a.length or gap(b, a) == b.length {
