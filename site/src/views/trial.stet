@@ -6,7 +6,7 @@ import ../text/words
 import ./print { Name }
 
 pub view DelayButton(remedy: Remedy) {
-  <button class="try" on.click={desk.try_remedy(remedy)}>
+  <button class="try delay" on.click={desk.try_remedy(remedy)}>
     "Delay {desk.current.name(remedy.delayed)} by {words.minutes(remedy.delay)}"
   </button>
 }
