@@ -15,6 +15,14 @@ spec fn covers(arc: Arc, minute: Int, dial: Int) -> Bool {
   arc.from <= minute < arc.from + arc.length or minute + dial < arc.from + arc.length
 }
 
+// Whether `arcs` cover each minute that `first` and `second` share just once, and no other minute.
+spec fn is_overlap(arcs: [Arc], first: Arc, second: Arc, dial: Int) -> Bool {
+  every minute in 0..dial {
+    is_shared = covers(first, minute, dial) and covers(second, minute, dial)
+    arcs.count(arc => covers(arc, minute, dial)) == if is_shared { 1 } else { 0 }
+  }
+}
+
 // A run that's longer than the dial covers all of it.
 pub fn arc_of(job: Job, dial: Int) -> Arc {
   require dial >= 1
@@ -33,6 +41,7 @@ pub proof fn every_run_starts_where_its_arc_does(job: Job, dial: Int, run: Int) 
 // start.
 pub fn shared_arcs(a: Job, b: Job) -> List<Arc> {
   claim result.is_empty() == is_clear(a, b)
+  claim is_overlap(result, arc_of(a, turn(a, b)), arc_of(b, turn(a, b)), turn(a, b))
 
   dial = turn(a, b)
   (first, second) = (arc_of(a, dial), arc_of(b, dial))
@@ -47,10 +56,7 @@ fn clockwise(from: Int, to: Int, dial: Int) -> Int {
 
 fn overlap(first: Arc, second: Arc, dial: Int) -> List<Arc> {
   proved require lies_on(first, dial) and lies_on(second, dial)
-  claim every minute in 0..dial {
-    is_shared = covers(first, minute, dial) and covers(second, minute, dial)
-    result.count(arc => covers(arc, minute, dial)) == if is_shared { 1 } else { 0 }
-  }
+  claim is_overlap(result, first, second, dial)
 
   if first.length == dial { return [second] }
   if second.length == dial { return [first] }

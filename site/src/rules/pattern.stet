@@ -20,6 +20,12 @@ pub fn pattern_of(a: Job, b: Job) -> Pattern {
   Pattern { length: a_runs * a.interval, a_runs, b_runs }
 }
 
+// Two runs collide just when the two that come a pattern later do.
+pub proof fn pattern_repeats(a: Job, b: Job, runs: Runs) {
+  spec later = Runs { i: runs.i + pattern_of(a, b).a_runs, j: runs.j + pattern_of(a, b).b_runs }
+  claim if runs.i >= 0 and runs.j >= 0 { collide(a, b, runs, 0) == collide(a, b, later, 0) }
+}
+
 // A collision is new unless the same one happened a whole pattern earlier.
 spec fn is_new_collision(a: Job, b: Job, pattern: Pattern, runs: Runs) -> Bool {
   collide(a, b, runs, 0) and (runs.i < pattern.a_runs or runs.j < pattern.b_runs)

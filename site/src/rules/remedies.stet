@@ -52,9 +52,20 @@ pub fn delay_one(schedule: Schedule, delayed: Side) -> Remedy? {
 
 // The smallest delay for each job, with the shorter first. There are none if the arcs can't fit.
 pub fn delays(schedule: Schedule) -> List<Remedy> {
-  claim every remedy in result { remedy.before == schedule }
+  claim every remedy in result { remedy == delay_one(schedule, remedy.delayed) }
+  claim if spare(schedule.a, schedule.b) < 0 {
+    result.is_empty()
+  } else {
+    result.size == 2
+      and result[0].delayed != result[1].delayed
+      and result[0].delay <= result[1].delay
+  }
 
-  [Side.b, Side.a].filter_map(side => delay_one(schedule, side)).sorted_by(remedy => remedy.delay)
+  prove turn(schedule.a, schedule.b) % turn(schedule.b, schedule.a) == 0
+  prove turn(schedule.b, schedule.a) % turn(schedule.a, schedule.b) == 0
+  prove turn(schedule.a, schedule.b) == turn(schedule.b, schedule.a)
+  (some(for_a), some(for_b)) = (delay_one(schedule, :a), delay_one(schedule, :b)) else return []
+  if for_a.delay < for_b.delay { [for_a, for_b] } else { [for_b, for_a] }
 }
 
 // Ways to cut just enough from the runs: in proportion from both, or all from either one.

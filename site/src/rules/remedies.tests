@@ -50,3 +50,7 @@ test "the nearest interval that makes room may be shorter or longer" {
   just_fits = Schedule { a: backup, b: Job { ..report, length: 76 } }
   expect nearest_interval(just_fits, :b)?.after.b.interval == 90
 }
+
+test "any job can be moved any distance" (job: Job, minutes: i32) {
+  expect (job.moved(minutes).start - job.start - Int(minutes)) % job.interval == 0
+}
