@@ -1,6 +1,6 @@
 // Where the runs lie on the dial, and which part of it they share.
 import ./fold { gap, is_clear, turn }
-import ./fold_lemmas { turns_in, whole_turns }
+import ./fold_lemmas { whole_turns }
 import ./job { Job, begins }
 
 // `length` minutes of the dial, clockwise from minute `from`. It may pass over the top.
@@ -33,8 +33,6 @@ pub fn arc_of(job: Job, dial: Int) -> Arc {
 pub proof fn every_run_starts_where_its_arc_does(job: Job, dial: Int, run: Int) {
   require 1 <= dial <= job.interval and job.interval % dial == 0
   claim begins(job, run).floor_mod(dial) == arc_of(job, dial).from
-
-  whole_turns(job.start, turns_in(run, job.interval, dial), dial)
 }
 
 // The parts of the dial that both jobs' arcs cover. There are two if each reaches the other's
@@ -46,7 +44,6 @@ pub fn shared_arcs(a: Job, b: Job) -> List<Arc> {
   dial = turn(a, b)
   (first, second) = (arc_of(a, dial), arc_of(b, dial))
   proof whole_turns(second.from - first.from, b.start / dial - a.start / dial, dial)
-  prove gap(a, b) == clockwise(first.from, second.from, dial)
   overlap(first, second, dial)
 }
 

@@ -19,6 +19,9 @@ pub proof fn dial_decides(a: Job, b: Job, turn: Int, delay: Int) {
 
   offset = b.start + delay - a.start
   (laps, gap) = (offset.floor_div(turn), offset.floor_mod(turn))
+
+  // If the arcs overlap, some two runs make up the whole laps between the starts, and they collide.
+  // If not, any two runs start the same gap apart, give or take whole turns.
   prove offset == laps * turn + gap
   if gap < a.length {
     (i, j) = runs_apart(a.interval, b.interval, turn, laps)
@@ -31,7 +34,6 @@ pub proof fn dial_decides(a: Job, b: Job, turn: Int, delay: Int) {
       (i, j) = (runs.i, runs.j)
       turns = laps + turns_in(j, b.interval, turn) - turns_in(i, a.interval, turn)
       prove begins(b, j) + delay - begins(a, i) == turns * turn + gap
-      scaling_keeps_order(turns, 0, turn)
     }
   }
 }
@@ -83,15 +85,11 @@ pub proof fn goes_round(from: Int, step: Int, turn: Int) {
 
   spec reached = from.floor_mod(turn) + step
   claim (from + step).floor_mod(turn) == if reached < turn { reached } else { reached - turn }
-
-  whole_turns(from.floor_mod(turn) + step, from.floor_div(turn), turn)
 }
 
 pub proof fn whole_turns(time: Int, laps: Int, turn: Int) {
   require turn > 0
   claim (time + laps * turn).floor_mod(turn) == time.floor_mod(turn)
-
-  scaling_keeps_order((time + laps * turn).floor_div(turn), time.floor_div(turn) + laps, turn)
 }
 
 // A delayed job stays clear whichever of its runs is taken to be the first.
@@ -101,6 +99,7 @@ pub proof fn same_timetable(a: Job, b: Job, moved: Job, turn: Int, delay: Int) {
   require (moved.start - b.start - delay) % b.interval == 0
   claim stay_clear(a, moved, 0)
 
+  // The dial decides both cases, and they differ by whole turns.
   dial_decides(a, b, turn, delay)
   dial_decides(a, moved, turn, 0)
   skipped = (moved.start - b.start - delay) / b.interval

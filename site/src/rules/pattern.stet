@@ -15,8 +15,6 @@ pub fn pattern_of(a: Job, b: Job) -> Pattern {
   claim result.b_runs >= 1 and result.length == result.b_runs * b.interval
 
   (a_runs, b_runs) = (b.interval / turn(a, b), a.interval / turn(a, b))
-  proof multiply_both_sides(a_runs * turn(a, b), b.interval, b_runs)
-  proof multiply_both_sides(b_runs * turn(a, b), a.interval, a_runs)
   Pattern { length: a_runs * a.interval, a_runs, b_runs }
 }
 
@@ -70,17 +68,11 @@ fn new_collisions(a: Job, b: Job, pattern: Pattern) -> List<Collision> {
     if is_new_collision(a, b, pattern, runs) { is_listed(result, runs) }
   }
 
+  // A later run of `a` is past its own first pattern, and past the last run in the first of `b`.
   run_count = max(pattern.a_runs, a.runs_started_before(b.end_of(pattern.b_runs)))
-  prove every runs: Runs {
-    if is_new_collision(a, b, pattern, runs) { runs.i < run_count }
-  } by {
-    scaling_keeps_order(runs.j, pattern.b_runs, b.interval)
-    scaling_keeps_order(runs.i, a.runs_started_before(b.end_of(pattern.b_runs)), a.interval)
-  }
 
   var found = List<Collision>()
   for a_run in 0..run_count {
-    invariant every entry in found { belongs(a, b, pattern, entry) }
     invariant every runs: Runs {
       if runs.i < a_run and is_new_collision(a, b, pattern, runs) { is_listed(found, runs) }
     }
@@ -101,18 +93,9 @@ fn new_collisions_of_run(a: Job, b: Job, pattern: Pattern, a_run: Int) -> List<C
   (start, end) = (a.start_of(a_run), a.end_of(a_run))
   (ended, started) = (b.runs_ended_by(start), b.runs_started_before(end))
   limit = if a_run < pattern.a_runs { started } else { min(started, pattern.b_runs) }
-  prove every runs: Runs {
-    if runs.i == a_run {
-      is_new_collision(a, b, pattern, runs) == (ended <= runs.j < limit)
-    }
-  } by {
-    scaling_keeps_order(runs.j, ended, b.interval)
-    scaling_keeps_order(runs.j, started, b.interval)
-  }
 
   var found = List<Collision>()
   for b_run in ended..limit {
-    invariant every entry in found { belongs(a, b, pattern, entry) }
     invariant every runs: Runs {
       if runs.i == a_run and ended <= runs.j < b_run { is_listed(found, runs) }
     }

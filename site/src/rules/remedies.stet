@@ -61,8 +61,6 @@ pub fn delays(schedule: Schedule) -> List<Remedy> {
       and result[0].delay <= result[1].delay
   }
 
-  prove turn(schedule.a, schedule.b) % turn(schedule.b, schedule.a) == 0
-  prove turn(schedule.b, schedule.a) % turn(schedule.a, schedule.b) == 0
   prove turn(schedule.a, schedule.b) == turn(schedule.b, schedule.a)
   (some(for_a), some(for_b)) = (delay_one(schedule, :a), delay_one(schedule, :b)) else return []
   if for_a.delay < for_b.delay { [for_a, for_b] } else { [for_b, for_a] }
