@@ -32,6 +32,15 @@ test "dragging a slider reworks its field and the answer, even over a half-typed
   expect verdict(tab) == all_clear
 }
 
+test "each slider sets its own quantity" {
+  tab = open_tab("/")
+  tab.type("Report first starts, slider", "44")
+  expect tab.value("Report first starts") == "00:44" and verdict(tab) == all_clear
+  tab.type("Report repeats every, slider", "23")
+  expect tab.value("Report repeats every") == "60 min"
+  expect tab.has_text(css(".answer"), "The whole pattern lasts 3 hours")
+}
+
 test "an entry that can't be read is explained, and leaves the working as it was" {
   tab = open_tab("/")
   tab.type("Backup repeats every", "2000")
@@ -68,4 +77,6 @@ test "the largest problem, with the longest names, fits a phone" {
   expect tab.has_text(css(".answer"), "They meet 20,159 times in every 70,553 days.")
   expect tab.has_text(css("#article-1"), "That is about 193 years.")
   expect not tab.overflows_horizontally(css("html"))
+  tab.press_in(css(".ring.job-a"), "right")
+  expect tab.texts(css("tbody td:nth-child(3)"))[0] == "2 min"
 }

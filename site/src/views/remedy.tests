@@ -18,6 +18,8 @@ test "the smallest delay is worked out, tried and taken back" {
     "Backup must not overrun at all, or it may run into Report.",
     "Report may overrun by 6 minutes, and still be clear of Backup.",
   ]
+  expect figures(tab, 5)[..3] == ["14 to the other arc", "− 14 Backup", "0 in hand"]
+  expect figures(tab, 5)[3..] == ["16 to the other arc", "− 10 Report", "6 in hand"]
   tab.click(css(".answer button", text: "Put it back"))
   expect verdict(tab) == first_verdict and not tab.is_visible("Put it back")
 }

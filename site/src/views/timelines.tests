@@ -20,6 +20,9 @@ test "the overview draws every run of one pattern, and the collision" {
   expect bars(tab, ".overview .bars-a") == [(0, 14), (90, 14), (180, 14), (270, 14), (360, 14)]
   expect bars(tab, ".overview .bars-b") == [(38, 10), (158, 10), (278, 10)]
   expect bars(tab, ".overview .bars-both") == [(278, 6)]
+
+  // The brace marks the pattern, which is 360 of the 398 minutes.
+  expect tab.attribute(css(".brace"), "style") is some(style) and style.contains("90.45")
 }
 
 test "the collision is in the same place on its strip as on the stack" {

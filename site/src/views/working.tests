@@ -54,3 +54,11 @@ test "a job that outlasts its own interval is pointed out" with test_tabs {
   expect sentences(tab, 3)[1].ends_with("Its arc goes all the way round.")
   expect sentences(tab, 3)[2] == "The arcs share the whole dial. So the jobs collide."
 }
+
+test "arcs touch at either end, and lie apart in between" with test_tabs {
+  tab = open_tab("/")
+  for (start, state) in [("0:44", "only touch"), ("0:47", "lie apart"), ("0:50", "only touch")] {
+    tab.type("Report first starts", start)
+    expect sentences(tab, 3)[2].starts_with("The arcs {state}.")
+  }
+}
