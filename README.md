@@ -43,6 +43,8 @@ These say what a calculation returns. That it returns without a panic is only te
 
 - That the pattern is the shortest, that no collision is listed twice, and that the list's minutes
   add up to the dial's when neither run is longer than the dial.
+- That each job's own arc is as long as its run, and that a delay names the right job. The
+  claims share those small helpers with the code.
 - That a cut is offered whenever there is one, and that a suggested interval is the nearest.
 - All that's drawn or worded: the sentences, the sums in the margin, how much a job may overrun, the
   dial's shapes and the timelines. Page tests compare them with answers worked by hand, and one
