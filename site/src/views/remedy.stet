@@ -2,6 +2,7 @@
 import ../desk
 import ../rules/arcs { arc_of }
 import ../rules/fold { gap, turn }
+import ../rules/leeway { leeway }
 import ../rules/remedies { Remedy, nearest_interval, shortenings }
 import ../rules/schedule { Side }
 import ../text/words { minutes, moment }
@@ -22,26 +23,25 @@ view Leeway() {
   <Article number={5} title="How much they may overrun">
     <TrialNote/>
     for side in Side.all {
-      job = desk.jobs.job(side)
-      leeway = gap(job, desk.jobs.job(side.other())) - job.length
+      most = leeway(desk.jobs.job(side), desk.jobs.job(side.other())) else continue
       <p>
         <Name side={side}/>
-        if leeway == 0 {
+        if most == 0 {
           " " <strong>"must not overrun"</strong> " at all, or it may run into "
         } else {
-          " may overrun by " <strong>{minutes(leeway)}</strong> ", and still be clear of "
+          " may overrun by " <strong>{minutes(most)}</strong> ", and still be clear of "
         }
         <Name side={side.other()}/> "."
       </p>
     }
     view margin() {
       for side in Side.all {
-        job = desk.jobs.job(side)
-        ahead = gap(job, desk.jobs.job(side.other()))
+        (job, other) = (desk.jobs.job(side), desk.jobs.job(side.other()))
+        most = leeway(job, other) else continue
         <div class="sum">
-          <Term amount={ahead} note="to the other arc"/>
+          <Term amount={gap(job, other)} note="to the other arc"/>
           <Term sign="−" amount={job.length} note={desk.current.name(side)}/>
-          <Term amount={ahead - job.length} note="in hand" is_total={true}/>
+          <Term amount={most} note="in hand" is_total={true}/>
         </div>
       }
     }
