@@ -1,5 +1,5 @@
 // Folds the endless timeline onto a dial, where one look settles whether two jobs ever collide.
-import ./job { Job, Minutes, stay_clear }
+import ./job { Job, Minutes, can_be_parted, stay_clear }
 import ./fold_lemmas { dial_decides }
 
 // The minutes in one turn of the dial, which is the longest span that divides both intervals.
@@ -26,7 +26,7 @@ pub fn is_clear(a: Job, b: Job) -> Bool {
 // The minutes of the dial that are left when both runs are laid on it end to end. It's negative
 // just when no change of start time, earlier or later, can separate the jobs.
 pub fn spare(a: Job, b: Job) -> Int {
-  claim (result >= 0) == any delay: Int { stay_clear(a, b, delay) }
+  claim (result >= 0) == can_be_parted(a, b)
 
   room = turn(a, b) - a.length - b.length
   proof dial_decides(a, b, turn(a, b), a.start + a.length - b.start)
@@ -37,4 +37,14 @@ pub fn spare(a: Job, b: Job) -> Int {
   }
 
   room
+}
+
+// "Together the runs must be so much shorter." However a cut is shared, that much is enough and no
+// less is.
+pub proof fn shortfall_is_the_least_cut(a: Job, b: Job, a_length: Minutes, b_length: Minutes) {
+  spec cut = a.length - a_length + b.length - b_length
+  claim can_be_parted(Job { ..a, length: a_length }, Job { ..b, length: b_length })
+    == (cut >= -spare(a, b))
+
+  prove spare(Job { ..a, length: a_length }, Job { ..b, length: b_length }) == spare(a, b) + cut
 }

@@ -30,6 +30,11 @@ pub spec fn stay_clear(a: Job, b: Job, delay: Int) -> Bool {
   every runs: Runs { not collide(a, b, runs, delay) }
 }
 
+// Whether some change of start time, earlier or later, would keep the jobs clear.
+pub spec fn can_be_parted(a: Job, b: Job) -> Bool {
+  any delay: Int { stay_clear(a, b, delay) }
+}
+
 pub fn Job.start_of(self, run: Int) -> Int { @start + run * @interval }
 
 pub fn Job.end_of(self, run: Int) -> Int { @start_of(run) + @length }

@@ -66,18 +66,44 @@ pub fn delays(schedule: Schedule) -> List<Remedy> {
   if for_a.delay < for_b.delay { [for_a, for_b] } else { [for_b, for_a] }
 }
 
+// Whether `cut` is the same job, with a run that's no longer.
+spec fn is_cut_of(cut: Job, job: Job) -> Bool {
+  cut == Job { ..job, length: cut.length } and cut.length <= job.length
+}
+
 // Ways to cut just enough from the runs: in proportion from both, or all from either one.
 // No run is cut to less than a minute.
 pub fn shortenings(schedule: Schedule) -> List<Remedy> {
   claim every remedy in result {
-    remedy.before.a.length + remedy.before.b.length == turn(schedule.a, schedule.b)
+    is_cut_of(remedy.before.a, schedule.a) and is_cut_of(remedy.before.b, schedule.b)
+  }
+
+  // The runs lose just what the answer says they must, and then fill the dial.
+  claim every remedy in result {
+    kept = remedy.before.a.length + remedy.before.b.length
+    kept == schedule.a.length + schedule.b.length + spare(schedule.a, schedule.b)
+      and kept == turn(schedule.a, schedule.b)
+  }
+
+  claim every remedy in result { remedy == delays(remedy.before).first() }
+  claim if spare(schedule.a, schedule.b) < 0 {
+    result.is_empty() == (turn(schedule.a, schedule.b) == 1)
   }
 
   (a, b) = (schedule.a, schedule.b)
   room = turn(a, b)
   fair_share = max(1, a.length * room / (a.length + b.length))
+
+  // If there's any cut to be made, the one in proportion can be.
+  spec has_cut = 1 < room < a.length + b.length
+  prove if has_cut {
+    1 <= fair_share <= a.length and 1 <= room - fair_share <= b.length
+  }
+
   var found = List<Remedy>()
-  for a_length in [fair_share, room - b.length, Int(a.length)] {
+  for tried, a_length in [fair_share, room - b.length, Int(a.length)] {
+    invariant if has_cut and tried > 0 { not found.is_empty() }
+
     b_length = room - a_length
     if not (1 <= a_length <= a.length and 1 <= b_length <= b.length) { continue }
     cut = Schedule { a: Job { ..a, length: a_length }, b: Job { ..b, length: b_length } }
