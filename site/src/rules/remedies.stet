@@ -1,7 +1,7 @@
 // The ways to separate two jobs: a delay, shorter runs, or another interval.
 import ./fold { gap, is_clear, spare, turn }
 import ./fold_lemmas { dial_decides, goes_round, same_timetable, seen_from_the_other }
-import ./job { Job, Minutes, stay_clear, week }
+import ./job { Job, Minutes, can_be_parted, stay_clear, week }
 import ./schedule { Schedule, Side }
 
 // Putting off one job of `before` by `delay` minutes, which may be none, gives `after`.
@@ -113,17 +113,65 @@ pub fn shortenings(schedule: Schedule) -> List<Remedy> {
   found
 }
 
-// The nearest interval for one job whose dial holds both runs as they are. Of two that are as
-// near, it's the shorter, so that the job's work is done no less often.
+// Whether the jobs could be parted if `job` were to repeat at this interval.
+spec fn makes_room(interval: Minutes, job: Job, other: Job) -> Bool {
+  can_be_parted(Job { ..job, interval }, other)
+}
+
+// Of two intervals that are as near, the shorter wins, so that the job's work is done no less
+// often.
+spec fn is_nearest(chosen: Minutes, job: Job, other: Job) -> Bool {
+  every rival: Minutes {
+    (near, far) = ((chosen - job.interval).abs(), (rival - job.interval).abs())
+    if makes_room(rival, job, other) { near < far or (near == far and chosen <= rival) }
+  }
+}
+
+// The nearest interval for one job whose dial holds both runs as they are.
 pub fn nearest_interval(schedule: Schedule, side: Side) -> Remedy? {
+  spec entered = schedule.job(side)
+  spec kept = schedule.job(side.other())
+  claim (result is none) == every interval: Minutes { not makes_room(interval, entered, kept) }
+  claim if result is some(remedy) {
+    interval = remedy.before.job(side).interval
+    remedy.before == schedule.with_job(side, Job { ..entered, interval })
+      and is_nearest(interval, entered, kept)
+      and remedy == delays(remedy.before).first()
+  }
+
+  // The advice never leaves a job running into its own next run.
+  claim if result is some(remedy) {
+    remedy.after.a.length < remedy.after.a.interval
+      and remedy.after.b.length < remedy.after.b.interval
+  }
+
   (job, other) = (schedule.job(side), schedule.job(side.other()))
 
   // No dial is longer than the other job's interval.
-  if job.length + other.length > other.interval { return none }
+  if job.length + other.length > other.interval {
+    prove every interval: Minutes { not makes_room(interval, job, other) } by {
+      prove spare(Job { ..job, interval }, other) < 0
+    }
+
+    return none
+  }
+
   for distance in 0..week {
-    for minutes in [job.interval - distance, job.interval + distance] {
+    invariant every tried: Minutes {
+      if (tried - job.interval).abs() < distance { not makes_room(tried, job, other) }
+    }
+
+    for at, minutes in [job.interval - distance, job.interval + distance] {
+      invariant every tried: Minutes {
+        if at > 0 and tried == job.interval - distance
+            or at > 1 and tried == job.interval + distance {
+          not makes_room(tried, job, other)
+        }
+      }
+
       interval = Minutes.of(minutes) else continue
       changed = Job { ..job, interval }
+      prove turn(changed, other) == turn(other, changed)
       if spare(changed, other) >= 0 { return delays(schedule.with_job(side, changed)).first() }
     }
   }

@@ -51,6 +51,19 @@ test "the nearest interval that makes room may be shorter or longer" {
   expect nearest_interval(just_fits, :b)?.after.b.interval == 90
 }
 
+test "of two intervals that are as near, the shorter is taken" {
+  hourly = Job { interval: 60, length: 12, start: 0 }
+  between = Job { interval: 45, length: 9, start: 20 }  // Both 30 and 60 would serve.
+  expect nearest_interval(Schedule { a: hourly, b: between }, :b)?.after.b.interval == 30
+}
+
+test "the nearest interval may be at the far end of the week" {
+  weekly = Job { interval: week, length: week - 1, start: 0 }
+  constant = Job { interval: 1, length: 1, start: 0 }
+  expect nearest_interval(Schedule { a: weekly, b: constant }, :b)?.after.b
+    == Job { interval: week, length: 1, start: 0 }
+}
+
 test "any job can be moved any distance" (job: Job, minutes: i32) {
   expect (job.moved(minutes).start - job.start - Int(minutes)) % job.interval == 0
 }
