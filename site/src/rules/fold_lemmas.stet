@@ -79,6 +79,26 @@ pub spec fn runs_apart(p: Int, q: Int, turn: Int, laps: Int) -> (Int, Int) {
   (i + extra * q, j + extra * p)
 }
 
+// If i of one interval come to j of the other, they make up this many whole patterns.
+pub spec fn whole_patterns(p: Int, q: Int, turn: Int, i: Int, j: Int) -> Int {
+  require 0 < p <= week and 0 < q <= week and is_greatest_measure(turn, p, q) and i * p == j * q
+  claim i == result * (q / turn) and j == result * (p / turn)
+
+  // Counted in turns, the intervals are m and n, and some counts of those differ by just one.
+  (m, n) = (p / turn, q / turn)
+  (x, y) = runs_apart(p, q, turn, 1)
+  prove p == m * turn and q == n * turn
+  prove (x * m - y * n) * turn == turn
+  prove x * m - y * n == 1
+  prove (i * m) * turn == (j * n) * turn
+  prove i * m == j * n
+  proof multiply_both_sides(x * m - y * n, 1, i)
+  proof multiply_both_sides(x * m - y * n, 1, j)
+  proof multiply_both_sides(i * m, j * n, x)
+  proof multiply_both_sides(i * m, j * n, y)
+  x * j - y * i
+}
+
 // Going forward by less than a turn passes the top of the dial at most once.
 pub proof fn goes_round(from: Int, step: Int, turn: Int) {
   require 0 <= step < turn

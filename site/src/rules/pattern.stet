@@ -1,6 +1,7 @@
 // The pattern that two jobs repeat, and the collisions in it. These are found from the runs
 // themselves, without the dial, and are then proved to agree with it.
 import ./fold { is_clear, turn }
+import ./fold_lemmas { whole_patterns }
 import ./job { Job, Runs, begins, collide, ends, stay_clear }
 
 // The whole pattern lasts `length` minutes, in which the jobs run `a_runs` and `b_runs` times.
@@ -24,6 +25,16 @@ pub proof fn pattern_repeats(a: Job, b: Job, runs: Runs) {
   claim if runs.i >= 0 and runs.j >= 0 { collide(a, b, runs, 0) == collide(a, b, later, 0) }
 }
 
+// No shorter span holds a whole number of runs of each job.
+pub proof fn pattern_is_shortest(a: Job, b: Job, span: Int) {
+  require span > 0 and span % a.interval == 0 and span % b.interval == 0
+  claim pattern_of(a, b).length <= span
+
+  count = whole_patterns(a.interval, b.interval, turn(a, b), span / a.interval, span / b.interval)
+  prove count >= 1
+  prove pattern_of(a, b).a_runs <= span / a.interval
+}
+
 // A collision is new unless the same one happened a whole pattern earlier.
 spec fn is_new_collision(a: Job, b: Job, pattern: Pattern, runs: Runs) -> Bool {
   collide(a, b, runs, 0) and (runs.i < pattern.a_runs or runs.j < pattern.b_runs)
@@ -39,11 +50,30 @@ spec fn is_listed(entries: [Collision], runs: Runs) -> Bool {
   any entry in entries { entry.a_run == runs.i and entry.b_run == runs.j }
 }
 
+// How long after the run of `a` the run of `b` starts. A collision and its repeats share that.
+spec fn lag(a: Job, b: Job, entry: Collision) -> Int {
+  begins(b, entry.b_run) - begins(a, entry.a_run)
+}
+
+spec fn has_each_pair_once(entries: [Collision]) -> Bool {
+  every later in 0..entries.size {
+    every earlier in 0..later {
+      entries[earlier].a_run != entries[later].a_run
+        or entries[earlier].b_run != entries[later].b_run
+    }
+  }
+}
+
 // Each collision at the first time that it happens, in order. They all come back in every pattern.
 pub fn collisions(a: Job, b: Job) -> List<Collision> {
   claim every entry in result { belongs(a, b, pattern_of(a, b), entry) }
   claim every runs: Runs {
     if is_new_collision(a, b, pattern_of(a, b), runs) { is_listed(result, runs) }
+  }
+
+  // No collision is listed twice, either as itself or as one of its repeats.
+  claim every later in 0..result.size {
+    every earlier in 0..later { lag(a, b, result[earlier]) != lag(a, b, result[later]) }
   }
 
   claim every at in 1..result.size { result[at - 1].from <= result[at].from }
@@ -59,11 +89,19 @@ pub fn collisions(a: Job, b: Job) -> List<Collision> {
 
   prove if found.size > 0 { belongs(a, b, pattern, found[0]) and not stay_clear(a, b, 0) }
   found.sort_by(entry => entry.from)
+  prove has_each_pair_once(found)
+  prove every later in 0..found.size {
+    every earlier in 0..later { lag(a, b, found[earlier]) != lag(a, b, found[later]) }
+  } by {
+    only_one_is_new(a, b, found[earlier], found[later])
+  }
+
   found
 }
 
 fn new_collisions(a: Job, b: Job, pattern: Pattern) -> List<Collision> {
   claim every entry in result { belongs(a, b, pattern, entry) }
+  claim has_each_pair_once(result)
   claim every runs: Runs {
     if is_new_collision(a, b, pattern, runs) { is_listed(result, runs) }
   }
@@ -73,6 +111,7 @@ fn new_collisions(a: Job, b: Job, pattern: Pattern) -> List<Collision> {
 
   var found = List<Collision>()
   for a_run in 0..run_count {
+    invariant has_each_pair_once(found) and every entry in found { entry.a_run < a_run }
     invariant every runs: Runs {
       if runs.i < a_run and is_new_collision(a, b, pattern, runs) { is_listed(found, runs) }
     }
@@ -85,7 +124,8 @@ fn new_collisions(a: Job, b: Job, pattern: Pattern) -> List<Collision> {
 
 fn new_collisions_of_run(a: Job, b: Job, pattern: Pattern, a_run: Int) -> List<Collision> {
   require a_run >= 0
-  claim every entry in result { belongs(a, b, pattern, entry) }
+  claim every entry in result { belongs(a, b, pattern, entry) and entry.a_run == a_run }
+  claim has_each_pair_once(result)
   claim every runs: Runs {
     if runs.i == a_run and is_new_collision(a, b, pattern, runs) { is_listed(result, runs) }
   }
@@ -96,6 +136,7 @@ fn new_collisions_of_run(a: Job, b: Job, pattern: Pattern, a_run: Int) -> List<C
 
   var found = List<Collision>()
   for b_run in ended..limit {
+    invariant has_each_pair_once(found) and every entry in found { entry.b_run < b_run }
     invariant every runs: Runs {
       if runs.i == a_run and ended <= runs.j < b_run { is_listed(found, runs) }
     }
@@ -116,4 +157,17 @@ spec fn first_time(a: Job, b: Job, pattern: Pattern, runs: Runs) -> Runs {
 
   if runs.i < pattern.a_runs or runs.j < pattern.b_runs { return runs }
   first_time(a, b, pattern, Runs { i: runs.i - pattern.a_runs, j: runs.j - pattern.b_runs })
+}
+
+// Two collisions with the same lag are whole patterns apart, so the later of them isn't new.
+proof fn only_one_is_new(a: Job, b: Job, first: Collision, second: Collision) {
+  require belongs(a, b, pattern_of(a, b), first) and belongs(a, b, pattern_of(a, b), second)
+  claim if lag(a, b, first) == lag(a, b, second) { first == second }
+
+  if lag(a, b, first) == lag(a, b, second) {
+    (i, j) = (second.a_run - first.a_run, second.b_run - first.b_run)
+    count = whole_patterns(a.interval, b.interval, turn(a, b), i, j)
+    prove i == count * pattern_of(a, b).a_runs and j == count * pattern_of(a, b).b_runs
+    prove count == 0
+  }
 }
