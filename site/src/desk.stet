@@ -10,6 +10,7 @@ import ./rules/fold
 import ./rules/pattern { collisions, pattern_of }
 import ./rules/remedies { Remedy }
 import ./rules/schedule { Schedule, Side }
+import ./rules/tally { minutes_in_list, minutes_on_dial }
 
 live linked = link.read(router.query("a") else "", router.query("b") else "")
 
@@ -24,8 +25,9 @@ pub live spare = fold.spare(@jobs.a, @jobs.b)
 pub live is_clear = fold.is_clear(@jobs.a, @jobs.b)
 pub live whole = pattern_of(@jobs.a, @jobs.b)
 pub live listed = collisions(@jobs.a, @jobs.b)
+pub live listed_minutes = minutes_in_list(@listed)
 pub live shared = shared_arcs(@jobs.a, @jobs.b)
-pub live shared_minutes = @shared.sum(arc => arc.length)
+pub live shared_minutes = minutes_on_dial(@shared)
 pub live delays = remedies.delays(@jobs)
 
 pub fn rename(side: Side, name: Str) {

@@ -17,7 +17,7 @@ pub fn Arc.end(self, dial: Int) -> Int {
 
 spec fn lies_on(arc: Arc, dial: Int) -> Bool { 0 <= arc.from < dial and 1 <= arc.length <= dial }
 
-spec fn covers(arc: Arc, minute: Int, dial: Int) -> Bool {
+pub spec fn covers(arc: Arc, minute: Int, dial: Int) -> Bool {
   arc.from <= minute < arc.from + arc.length or minute + dial < arc.from + arc.length
 }
 
@@ -71,7 +71,7 @@ pub fn shared_arcs(a: Job, b: Job) -> List<Arc> {
   overlap(first, second, dial)
 }
 
-fn clockwise(from: Int, to: Int, dial: Int) -> Int {
+pub fn clockwise(from: Int, to: Int, dial: Int) -> Int {
   if from <= to { to - from } else { to + dial - from }
 }
 

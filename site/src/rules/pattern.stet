@@ -1,7 +1,7 @@
 // The pattern that two jobs repeat, and the collisions in it. These are found from the runs
 // themselves, without the dial, and are then proved to agree with it.
 import ./fold { is_clear, turn }
-import ./fold_lemmas { whole_patterns }
+import ./fold_lemmas { runs_apart, whole_patterns }
 import ./job { Job, Runs, begins, collide, ends, stay_clear }
 
 // The whole pattern lasts `length` minutes, in which the jobs run `a_runs` and `b_runs` times.
@@ -51,8 +51,14 @@ spec fn is_listed(entries: [Collision], runs: Runs) -> Bool {
 }
 
 // How long after the run of `a` the run of `b` starts. A collision and its repeats share that.
-spec fn lag(a: Job, b: Job, entry: Collision) -> Int {
+pub spec fn lag(a: Job, b: Job, entry: Collision) -> Int {
   begins(b, entry.b_run) - begins(a, entry.a_run)
+}
+
+pub spec fn has_each_lag_once(a: Job, b: Job, entries: [Collision]) -> Bool {
+  every later in 0..entries.size {
+    every earlier in 0..later { lag(a, b, entries[earlier]) != lag(a, b, entries[later]) }
+  }
 }
 
 spec fn has_each_pair_once(entries: [Collision]) -> Bool {
@@ -72,9 +78,7 @@ pub fn collisions(a: Job, b: Job) -> List<Collision> {
   }
 
   // No collision is listed twice, either as itself or as one of its repeats.
-  claim every later in 0..result.size {
-    every earlier in 0..later { lag(a, b, result[earlier]) != lag(a, b, result[later]) }
-  }
+  claim has_each_lag_once(a, b, result)
 
   claim every at in 1..result.size { result[at - 1].from <= result[at].from }
   claim result.is_empty() == is_clear(a, b)
@@ -97,6 +101,20 @@ pub fn collisions(a: Job, b: Job) -> List<Collision> {
   }
 
   found
+}
+
+// Runs start apart by the first starts' difference, give or take any number of whole turns. Each
+// such lag that's short enough for them to overlap has its entry in the list.
+pub proof fn lag_is_listed(a: Job, b: Job, laps: Int) {
+  spec wanted = b.start - a.start - laps * turn(a, b)
+  claim if -b.length < wanted < a.length {
+    any entry in collisions(a, b) { lag(a, b, entry) == wanted }
+  }
+
+  if -b.length < wanted < a.length {
+    (i, j) = runs_apart(a.interval, b.interval, turn(a, b), laps)
+    prove is_listed(collisions(a, b), first_time(a, b, pattern_of(a, b), Runs { i, j }))
+  }
 }
 
 fn new_collisions(a: Job, b: Job, pattern: Pattern) -> List<Collision> {
@@ -154,6 +172,7 @@ spec fn first_time(a: Job, b: Job, pattern: Pattern, runs: Runs) -> Runs {
   require collide(a, b, runs, 0)
   decreases runs.i
   claim is_new_collision(a, b, pattern, result)
+  claim begins(b, result.j) - begins(a, result.i) == begins(b, runs.j) - begins(a, runs.i)
 
   if runs.i < pattern.a_runs or runs.j < pattern.b_runs { return runs }
   first_time(a, b, pattern, Runs { i: runs.i - pattern.a_runs, j: runs.j - pattern.b_runs })

@@ -11,8 +11,6 @@ data Entry { number: Int, collision: Collision }
 Entry is fields.Fields
 
 pub view Listing() {
-  live total = desk.listed.sum(collision => collision.length())
-
   count = desk.listed.size
 
   <Article number={6} title="The collisions, one by one">
@@ -26,10 +24,10 @@ pub view Listing() {
       </p>
     }
     view margin() {
-      <Term amount={@total} note="minutes in the list"/>
+      <Term amount={desk.listed_minutes} note="minutes in the list"/>
       <Term amount={desk.shared_minutes} note="shared on the dial"/>
       <i>
-        if @total == desk.shared_minutes {
+        if desk.listed_minutes == desk.shared_minutes {
           "The two agree, which checks the work."
         } else {
           "A run that is longer than the dial passes the same minutes more than once."
