@@ -61,6 +61,8 @@ pub proof fn every_run_folds_onto_its_arc(job: Job, dial: Int, run: Int, minute:
 // The parts of the dial that both jobs' arcs cover. There are two if each reaches the other's
 // start.
 pub fn shared_arcs(a: Job, b: Job) -> List<Arc> {
+  claim never panics
+  claim terminates
   claim result.is_empty() == is_clear(a, b)
   claim every arc in result { lies_on(arc, turn(a, b)) }
   claim is_overlap(result, arc_of(a, turn(a, b)), arc_of(b, turn(a, b)), turn(a, b))

@@ -6,6 +6,8 @@ import ./job { Job, Minutes, stay_clear, week }
 // The most that every run of `job` can overrun and never meet `other`, if they're clear to begin
 // with.
 pub fn leeway(job: Job, other: Job) -> Int? {
+  claim never panics
+  claim terminates
   claim (result is none) == not stay_clear(job, other, 0)
 
   // So much stays clear, as does any less, and a minute more collides. That's still a length that

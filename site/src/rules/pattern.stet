@@ -72,6 +72,8 @@ spec fn has_each_pair_once(entries: [Collision]) -> Bool {
 
 // Each collision at the first time that it happens, in order. They all come back in every pattern.
 pub fn collisions(a: Job, b: Job) -> List<Collision> {
+  claim never panics
+  claim terminates
   claim every entry in result { belongs(a, b, pattern_of(a, b), entry) }
   claim every runs: Runs {
     if is_new_collision(a, b, pattern_of(a, b), runs) { is_listed(result, runs) }

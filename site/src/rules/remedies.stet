@@ -52,6 +52,8 @@ pub fn delay_one(schedule: Schedule, delayed: Side) -> Remedy? {
 
 // The smallest delay for each job, with the shorter first. There are none if the arcs can't fit.
 pub fn delays(schedule: Schedule) -> List<Remedy> {
+  claim never panics
+  claim terminates
   claim every remedy in result { remedy == delay_one(schedule, remedy.delayed) }
   claim if spare(schedule.a, schedule.b) < 0 {
     result.is_empty()
@@ -74,6 +76,8 @@ spec fn is_cut_of(cut: Job, job: Job) -> Bool {
 // Ways to cut just enough from the runs: in proportion from both, or all from either one.
 // No run is cut to less than a minute.
 pub fn shortenings(schedule: Schedule) -> List<Remedy> {
+  claim never panics
+  claim terminates
   claim every remedy in result {
     is_cut_of(remedy.before.a, schedule.a) and is_cut_of(remedy.before.b, schedule.b)
   }
@@ -129,6 +133,8 @@ spec fn is_nearest(chosen: Minutes, job: Job, other: Job) -> Bool {
 
 // The nearest interval for one job whose dial holds both runs as they are.
 pub fn nearest_interval(schedule: Schedule, side: Side) -> Remedy? {
+  claim never panics
+  claim terminates
   spec entered = schedule.job(side)
   spec kept = schedule.job(side.other())
   claim (result is none) == every interval: Minutes { not makes_room(interval, entered, kept) }
