@@ -54,6 +54,8 @@ pub fn Job.moved(self, minutes: Int) -> Job {
   claim result.interval == @interval and result.length == @length
   claim if 0 <= @start + minutes < week { result.start == @start + minutes }
   claim (result.start - @start - minutes) % @interval == 0
+  claim if @start + minutes < 0 { result.start < @interval }
+  claim if @start + minutes >= week { result.start + @interval >= week }
 
   start = @start + minutes
   runs = if start < 0 {

@@ -42,6 +42,13 @@ pub fn delay_one(schedule: Schedule, delayed: Side) -> Remedy? {
   claim result?.delay == smallest_delay(schedule.job(delayed.other()), schedule.job(delayed))
   claim if result is some(remedy) { remedy.before == schedule and remedy.delayed == delayed }
 
+  // The start that's entered is the delayed one, or if that's past day 7, the run before it.
+  claim if result is some(remedy) {
+    later = schedule.job(delayed).start + remedy.delay
+    remedy.after.job(delayed).start
+      == if later < week { later } else { later - schedule.job(delayed).interval }
+  }
+
   (fixed, job) = (schedule.job(delayed.other()), schedule.job(delayed))
   delay = try smallest_delay(fixed, job)
   moved = job.moved(delay)
@@ -62,6 +69,9 @@ pub fn delays(schedule: Schedule) -> List<Remedy> {
       and result[0].delayed != result[1].delayed
       and result[0].delay <= result[1].delay
   }
+
+  // In a tie, the second job waits.
+  claim if result.size == 2 and result[0].delay == result[1].delay { result[0].delayed == :b }
 
   prove turn(schedule.a, schedule.b) == turn(schedule.b, schedule.a)
   (some(for_a), some(for_b)) = (delay_one(schedule, :a), delay_one(schedule, :b)) else return []

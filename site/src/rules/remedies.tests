@@ -23,6 +23,11 @@ test "either job can wait, and the shorter wait comes first" {
   expect waits == [(Side.a, 6), (Side.b, 18)]
 }
 
+test "in a tie, the second job waits" {
+  waits = delays(Schedule { a: backup, b: backup }).map(remedy => (remedy.delayed, remedy.delay))
+  expect waits == [(Side.b, 14), (Side.a, 14)]
+}
+
 test "a start that would leave the first week moves by whole intervals" {
   expect backup.moved(-1).start == 89
   expect backup.moved(-90).start == 0
