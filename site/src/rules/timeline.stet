@@ -1,6 +1,6 @@
 // Which stretches of the timeline are pictured, and when the jobs are busy in them.
 import ./fold { turn }
-import ./job { Job }
+import ./job { Job, begins, ends }
 import ./pattern { pattern_of }
 
 const max_runs_pictured = 80
@@ -19,21 +19,53 @@ pub fn run_span(job: Job, run: Int) -> Span {
   Span { from: job.start_of(run), to: job.end_of(run) }
 }
 
+spec fn is_drawn(spans: [Span], time: Int) -> Bool {
+  any span in spans { span.from <= time < span.to }
+}
+
+spec fn is_busy(job: Job, time: Int) -> Bool {
+  any run: Int { run >= 0 and begins(job, run) <= time < ends(job, run) }
+}
+
 pub fn busy(job: Job, window: Span) -> List<Span> {
+  claim every time: Int {
+    is_drawn(result, time) == (window.from <= time < window.to and is_busy(job, time))
+  }
+
   // A job that outlasts its interval never rests, and may have thousands of runs going at once.
   if job.length > job.interval {
+    prove every time in job.start..window.to { is_busy(job, time) } by {
+      run = (time - job.start) / job.interval
+      prove 0 <= run <= time and begins(job, run) <= time < ends(job, run)
+    }
+
     return [Span { from: job.start, to: window.to }].filter_map(span => span.within(window))
   }
 
   var spans = List<Span>()
   for run in job.runs_ended_by(window.from)..job.runs_started_before(window.to) {
-    spans.push(run_span(job, run))
+    invariant every time: Int {
+      if is_drawn(spans, time) { window.from <= time < window.to and is_busy(job, time) }
+    }
+
+    invariant every done in 0..run {
+      every time in window.from..window.to {
+        if begins(job, done) <= time < ends(job, done) { is_drawn(spans, time) }
+      }
+    }
+
+    if run_span(job, run).within(window) is some(span) { spans.push(span) }
   }
 
-  spans.filter_map(span => span.within(window))
+  spans
 }
 
 pub fn both_busy(a: Job, b: Job, window: Span) -> List<Span> {
+  claim every time: Int {
+    is_drawn(result, time)
+      == (window.from <= time < window.to and is_busy(a, time) and is_busy(b, time))
+  }
+
   busy(a, window).flat_map(span => busy(b, span))
 }
 
