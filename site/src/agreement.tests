@@ -1,42 +1,88 @@
 // Reads the whole page back for generated jobs, and compares it with a walk through their minutes.
 import test_tabs { BrowserTab, css, open_tab }
-import ./reader { all_clear, sentences, verdict }
+import ./reader {
+  all_clear, band_minutes, figures, job_in_fields, listed_rows, open_jobs, sentences, verdict,
+}
 import ./rules/job { Job }
-import ./rules/model { SmallJobs, shared_minutes }
-import ./text/reading { read_span, read_start }
-import ./text/words
+import ./rules/model {
+  SmallJobs, running_minutes, shared_minutes, slow_collisions, slow_pattern, slow_turn,
+}
+import ./text/words { minutes, moment, stamp }
 
 with test_tabs
 
-fn open_jobs(a: Job, b: Job) -> BrowserTab {
-  open_tab("/?a={a.interval},{a.length},{a.start},One&b={b.interval},{b.length},{b.start},Two")
+// The minutes of the dial that these times land on, each once and in order.
+fn folded(times: [Int], dial: Int) -> List<Int> {
+  landed = Set.of(times.map(time => time % dial))
+  List.filled_by(dial, minute => minute).filter(minute => landed.has(minute))
 }
 
-fn job_in_fields(tab: BrowserTab, name: Str) -> Job? {
-  Job {
-    interval: try read_span(tab.value("{name} repeats every")),
-    length: try read_span(tab.value("{name} runs for")),
-    start: try read_start(tab.value("{name} first starts")),
+fn check_dial(tab: BrowserTab, a: Job, b: Job) {
+  dial = slow_turn(a, b)
+  expect band_minutes(tab, ".job-a .arc", dial).sorted() == folded(running_minutes(a), dial)
+  expect band_minutes(tab, ".job-b .arc", dial).sorted() == folded(running_minutes(b), dial)
+
+  shared = folded(shared_minutes(a, b), dial)
+  red = band_minutes(tab, ".ring + .shared", dial) + band_minutes(tab, ".shared + .shared", dial)
+  expect red.sorted() == shared and (tab.count(css(".shared")) == 0) == shared.is_empty()
+
+  state = if shared.is_empty() { "all clear" } else { "{shared.size.with_commas()} shared" }
+  expect tab.texts(css(".hub .turn, .hub .state")) == [dial.with_commas(), state]
+}
+
+fn check_working(tab: BrowserTab, a: Job, b: Job) {
+  (whole, dial) = (slow_pattern(a, b), slow_turn(a, b))
+  expect sentences(tab, 1)[1] == "So the whole pattern repeats every {words.span(whole)}."
+  expect sentences(tab, 2)[0].contains("divides both intervals is {minutes(dial)}.")
+
+  placing = sentences(tab, 3)
+  for at, job in [a, b] {
+    last_minute = (job.start + job.length - 1) % dial
+    expect placing[at].contains("is minute {(job.start % dial).with_commas()} of the dial.")
+    if job.length >= dial {
+      expect placing[at].contains("goes all the way round.")
+    } else {
+      expect placing[at].contains("ends at {(last_minute + 1).with_commas()}.")
+      expect placing[at].contains("passes the top") == (last_minute < job.start % dial)
+    }
+
+    expect placing[at].contains("Take care") == (job.length > job.interval)
   }
+
+  expect placing[2].ends_with("So the jobs collide.") != shared_minutes(a, b).is_empty()
+}
+
+fn check_list(tab: BrowserTab, a: Job, b: Job) {
+  (expected, whole) = (slow_collisions(a, b), words.span(slow_pattern(a, b)))
+  summary = if expected.first() is some((from, _)) {
+    "The first collision is at {moment(from)}. They meet {words.times(expected.size)} in every {whole}."
+  } else {
+    "The whole pattern lasts {whole}, and is clear throughout."
+  }
+
+  expect tab.texts(css(".answer p"))[1] == summary
+
+  rows = listed_rows(tab, [1, 2, 3])
+  expect rows.size == expected.size
+  for at, (from, to) in expected {
+    expect rows[at] == ["{at + 1}", stamp(from), words.short_span(to - from)]
+  }
+
+  in_list = expected.sum(((from, to)) => to - from)
+  on_dial = folded(shared_minutes(a, b), slow_turn(a, b)).size
+  expect figures(tab, 6)
+    == ["{in_list.with_commas()} minutes in the list", "{on_dial.with_commas()} shared on the dial"]
+  expect tab.has_text(css("#article-6"), "The two agree") == (in_list == on_dial)
 }
 
 test "the dial, the working and the list agree, and a remedy stays clear" (small: SmallJobs) {
   set_time_limit(5m)
   (a, b) = small.jobs()
   tab = open_jobs(a, b)
-  minutes = shared_minutes(a, b)
-  expect (verdict(tab) == all_clear) == minutes.is_empty()
-  expect (tab.count(css(".shared")) == 0) == minutes.is_empty()
-  expect sentences(tab, 3)[2].ends_with("So the jobs collide.") != minutes.is_empty()
-
-  if minutes.first() is some(first) {
-    folded = Set.of(minutes.map(minute => minute % a.interval.gcd(b.interval)))
-    expect tab.texts(css(".state")) == ["{folded.size} shared"]
-    expect tab.has_text(css(".answer"), "The first collision is at {words.moment(first)}.")
-    expect tab.texts(css("tbody td:nth-child(2)"))[0] == words.stamp(first)
-  } else {
-    expect tab.count(css("tbody tr")) == 0
-  }
+  expect (verdict(tab) == all_clear) == shared_minutes(a, b).is_empty()
+  check_dial(tab, a, b)
+  check_working(tab, a, b)
+  check_list(tab, a, b)
 
   buttons = [".answer .try.delay", "#cuts-0 + button", "#intervals-0 + button"]
   for button in buttons.filter(it => tab.count(css(it)) == 1) {

@@ -1,5 +1,7 @@
 // What the page tests do as its reader.
 import test_tabs { BrowserTab, css, open_tab }
+import ./rules/job { Job }
+import ./text/reading { read_span, read_start }
 
 // Opens the page, and types each job's interval, length and first start.
 pub fn open_with(backup: [Str], report: [Str]) -> BrowserTab {
@@ -10,6 +12,18 @@ pub fn open_with(backup: [Str], report: [Str]) -> BrowserTab {
   }
 
   tab
+}
+
+pub fn open_jobs(a: Job, b: Job) -> BrowserTab {
+  open_tab("/?a={a.interval},{a.length},{a.start},One&b={b.interval},{b.length},{b.start},Two")
+}
+
+pub fn job_in_fields(tab: BrowserTab, name: Str) -> Job? {
+  Job {
+    interval: try read_span(tab.value("{name} repeats every")),
+    length: try read_span(tab.value("{name} runs for")),
+    start: try read_start(tab.value("{name} first starts")),
+  }
 }
 
 pub fn verdict(tab: BrowserTab) -> Text { tab.texts(css(".verdict")).join("") }
@@ -23,4 +37,33 @@ pub fn sentences(tab: BrowserTab, article: Int) -> List<Text> {
 
 pub fn figures(tab: BrowserTab, article: Int) -> List<Text> {
   tab.texts(css("#article-{article} .equation, #article-{article} .term"))
+}
+
+// The minutes that a drawn band covers, going clockwise. They're measured from the three points on
+// its outer edge, since its two ends alone can't tell a full turn from none.
+pub fn band_minutes(tab: BrowserTab, selector: Str, dial: Int) -> List<Int> {
+  if tab.count(css(selector)) == 0 { return [] }
+  outline = tab.attribute(css(selector), "d") else panic("a band has an outline")
+  numbers = outline.split(' ').list().filter_map(word => word.to_float())
+  full_turn = 2 * dial  // The middle of a band may be at a half minute.
+  halves = [0, 7, 14].map(at => {
+    degrees = numbers[at + 1].atan2(numbers[at]) * 57.29578 + 450.0
+    (degrees / 360.0 * F64(full_turn)).round().to_int_clamped(0, 2 * full_turn) % full_turn
+  })
+
+  swept =
+    (halves[1] - halves[0]).floor_mod(full_turn) + (halves[2] - halves[1]).floor_mod(full_turn)
+  List.filled_by(swept / 2, at => (halves[0] / 2 + at) % dial)
+}
+
+// The chosen columns of every row in the list, which it pages through to the end.
+pub fn listed_rows(tab: BrowserTab, columns: [Int]) -> List<List<Text>> {
+  cells = columns.map(column => "tbody td:nth-child({column})").join(", ")
+  var rows = List<List<Text>>()
+  loop {
+    for row in tab.texts(css(cells)).chunks(columns.size) { rows.push(row) }
+
+    if not tab.is_visible("Next page") or tab.is_disabled("Next page") { return rows }
+    tab.click("Next page")
+  }
 }

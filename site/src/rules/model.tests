@@ -40,3 +40,33 @@ pub fn shared_minutes(a: Job, b: Job) -> List<Int> {
 
   minutes
 }
+
+// When each collision begins and ends, in order, from comparing every run with every other. Two
+// runs that start as far apart as an earlier two are a repeat.
+pub fn slow_collisions(a: Job, b: Job) -> List<(Int, Int)> {
+  horizon = max(a.start, b.start) + slow_pattern(a, b) + a.length + b.length
+  var found = List<(Int, Int)>(), offsets = Set<Int>()
+  for x in a.start..horizon by a.interval {
+    for y in b.start..horizon by b.interval {
+      (from, to) = (max(x, y), min(x + a.length, y + b.length))
+      if from < to and not offsets.has(x - y) {
+        offsets.add(x - y)
+        found.push((from, to))
+      }
+    }
+  }
+
+  found.sorted_by(collision => collision.0)
+}
+
+// The minutes in which a job is running, in the interval after its first start.
+pub fn running_minutes(job: Job) -> List<Int> {
+  List.filled_by(job.interval, at => job.start + at).filter(minute => is_running(job, minute))
+}
+
+pub fn slow_turn(a: Job, b: Job) -> Int {
+  var span: Int = min(a.interval, b.interval)
+  while a.interval % span != 0 or b.interval % span != 0 { span -= 1 }
+
+  span
+}

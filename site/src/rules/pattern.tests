@@ -1,5 +1,5 @@
 import ./job { week }
-import ./model { SmallJobs, shared_minutes, slow_pattern }
+import ./model { SmallJobs, slow_collisions, slow_pattern }
 
 test "the pattern is the shortest span that both intervals divide" (small: SmallJobs) {
   (a, b) = small.jobs()
@@ -8,19 +8,7 @@ test "the pattern is the shortest span that both intervals divide" (small: Small
 
 test "the list is what comparing every run with every other finds" (small: SmallJobs) {
   (a, b) = small.jobs()
-  horizon = 100 + slow_pattern(a, b)
-  var expected = List<(Int, Int)>(), offsets = Set<Int>()
-  for x in a.start..horizon by a.interval {
-    for y in b.start..horizon by b.interval {
-      (from, to) = (max(x, y), min(x + a.length, y + b.length))
-      if from < to and not offsets.has(x - y) {
-        offsets.add(x - y)
-        expected.push((from, to))
-      }
-    }
-  }
-
-  expect collisions(a, b).map(it => (it.from, it.to)).sorted() == expected.sorted()
+  expect collisions(a, b).map(it => (it.from, it.to)).sorted() == slow_collisions(a, b).sorted()
 }
 
 test "nothing collides before the later job has first started" {
