@@ -1,11 +1,13 @@
 // Reads the whole page back for generated jobs, and compares it with a walk through their minutes.
 import test_tabs { BrowserTab, css, open_tab }
 import ./reader {
-  all_clear, band_minutes, figures, job_in_fields, listed_rows, open_jobs, sentences, verdict,
+  all_clear, amounts, band_minutes, band_radius, figures, job_in_fields, listed_rows, open_jobs,
+  sentences, verdict,
 }
-import ./rules/job { Job }
+import ./rules/job { Job, week }
 import ./rules/model {
-  SmallJobs, running_minutes, shared_minutes, slow_collisions, slow_pattern, slow_turn,
+  SmallJobs, running_minutes, shared_minutes, slow_collisions, slow_delay, slow_leeway,
+  slow_pattern, slow_turn,
 }
 import ./text/words { minutes, moment, stamp }
 
@@ -75,23 +77,199 @@ fn check_list(tab: BrowserTab, a: Job, b: Job) {
   expect tab.has_text(css("#article-6"), "The two agree") == (in_list == on_dial)
 }
 
-test "the dial, the working and the list agree, and a remedy stays clear" (small: SmallJobs) {
-  set_time_limit(5m)
-  (a, b) = small.jobs()
+const names = ["One", "Two"]
+
+// Putting off one of the two jobs, which is given by its position.
+data Wait { job: Int, delay: Int }
+
+// Each job's smallest delay, with the shorter first, and in a tie the second job's.
+fn slow_waits(jobs: [Job]) -> List<Wait> {
+  [1, 0]
+    .filter_map(job => slow_delay(jobs[1 - job], jobs[job]).map(delay => Wait { job, delay }))
+    .sorted_by(wait => wait.delay)
+}
+
+fn Wait.applied_to(self, jobs: [Job]) -> List<Job> {
+  late = jobs[@job]
+  start = late.start + @delay
+  moved = Job { ..late, start: if start < week { start } else { start - late.interval } }
+  if @job == 0 { [moved, jobs[1]] } else { [jobs[0], moved] }
+}
+
+fn jobs_in_fields(tab: BrowserTab) -> List<Job> {
+  names.map(name => job_in_fields(tab, name) else panic("a field is unreadable"))
+}
+
+// Presses a remedy's button, sees that the jobs are clear, and takes it back. Returns those jobs.
+fn try_remedy(tab: BrowserTab, button: Str, entered: [Job]) -> List<Job> {
+  tab.click(button)
+  tried = jobs_in_fields(tab)
+  expect shared_minutes(tried[0], tried[1]).is_empty() and verdict(tab) == all_clear
+  check_leeway(tab, tried)
+
+  var changes = List<Text>()
+  for at, name in names {
+    (was, now) = (entered[at], tried[at])
+    if now.interval != was.interval {
+      changes.push(
+        "{name} now repeats every {minutes(now.interval)}, not {was.interval.with_commas()}."
+      )
+    }
+
+    if now.length != was.length {
+      changes.push("{name} now runs for {minutes(now.length)}, not {was.length.with_commas()}.")
+    }
+
+    if now.start != was.start {
+      changes.push("{name} now first starts at {moment(now.start)}, not {moment(was.start)}.")
+    }
+  }
+
+  expect tab.texts(css(".answer .trial span")) == changes
+  tab.click(css(".answer button", text: "Put it back"))
+  expect jobs_in_fields(tab) == entered
+  tried
+}
+
+fn check_leeway(tab: BrowserTab, jobs: [Job]) {
+  (advice, sums) = (sentences(tab, 5), figures(tab, 5))
+  for at, name in names {
+    (most, other) = (slow_leeway(jobs[at], jobs[1 - at]), names[1 - at])
+    expect sums[3 * at + 2] == "{most.with_commas()} in hand"
+    expect advice[at]
+      == if most == 0 {
+        "{name} must not overrun at all, or it may run into {other}."
+      } else {
+        "{name} may overrun by {minutes(most)}, and still be clear of {other}."
+      }
+  }
+}
+
+fn check_delays(tab: BrowserTab, jobs: [Job], best: Wait, other: Wait) {
+  (name, delay, start) = (names[best.job], minutes(best.delay), jobs[best.job].start)
+  expect verdict(tab) == "They collide. Start {name} {delay} later, and they never will."
+
+  var advice = "Turn the arc of {name} forward until it starts just where {names[other.job]} ends. "
+    + "That takes {delay}, and no less will do. "
+    + "Start it at {moment(start + best.delay)} instead of {moment(start)}."
+  if start + best.delay >= week {
+    advice += " That is past day 7, so the page will enter the run before it as the first."
+  }
+
+  expect sentences(tab, 5)
+    == [advice, "If {names[other.job]} is to wait instead, it must wait {minutes(other.delay)}."]
+
+  dial = slow_turn(jobs[0], jobs[1])
+  moved = best.applied_to(jobs)[best.job]
+  expect band_minutes(tab, ".suggested", dial).sorted() == folded(running_minutes(moved), dial)
+  expect band_radius(tab, ".suggested")
+    == band_radius(tab, [".job-a .arc", ".job-b .arc"][best.job])
+
+  sum = amounts(tab, 5)
+  expect sum.last() == best.delay and sum[..sum.size - 1].sum() == best.delay
+
+  expect try_remedy(tab, css(".answer .try"), jobs) == best.applied_to(jobs)
+  for wait in [best, other] {
+    button = css("#article-5 .try", text: "Delay {names[wait.job]} by {minutes(wait.delay)}")
+    expect try_remedy(tab, button, jobs) == wait.applied_to(jobs)
+  }
+}
+
+// An option gives its change, and then the shortest wait that parts the `changed` jobs.
+fn check_option(worded: Str, change: Str, changed: [Job], tried: [Job]) {
+  wait = slow_waits(changed).first() else panic("the change makes no room")
+  expect tried == wait.applied_to(changed)
+  expect worded
+    == if wait.delay == 0 {
+      "{change} No delay is needed."
+    } else {
+      "{change} Start {names[wait.job]} {minutes(wait.delay)} later."
+    }
+}
+
+fn check_cuts(tab: BrowserTab, jobs: [Job]) {
+  dial = slow_turn(jobs[0], jobs[1])
+  excess = jobs[0].length + jobs[1].length - dial
+  expect verdict(tab)
+    == "They collide, and no start time can part them. "
+      + "Together the runs must be {minutes(excess)} shorter."
+  expect sentences(tab, 5)[0].starts_with("Between them the runs must lose {minutes(excess)}.")
+  expect amounts(tab, 5) == [dial + excess, -excess, dial]
+
+  options = tab.texts(css(".cuts span"))
+  expect options.is_empty() == (dial == 1) and Set.of(options).size == options.size
+  for number, worded in options {
+    tried = try_remedy(tab, css("#cuts-{number} + button"), jobs)
+    lost = [0, 1].map(at => jobs[at].length - tried[at].length)
+    expect lost.all(it => it >= 0) and lost.sum() == excess
+
+    cuts =
+      [0, 1].filter(at => lost[at] > 0).map(at => "Cut {names[at]} to {minutes(tried[at].length)}.")
+    changed = [0, 1].map(at => Job { ..jobs[at], length: tried[at].length })
+    check_option(worded, cuts.join(" "), changed, tried)
+  }
+}
+
+// Tries every interval that the page accepts.
+fn nearest_with_room(job: Job, other: Job) -> Int? {
+  List
+    .filled_by(week, at => at + 1)
+    .filter(interval => interval.gcd(other.interval) >= job.length + other.length)
+    .min_by(interval => ((interval - job.interval).abs(), interval))
+}
+
+fn check_intervals(tab: BrowserTab, jobs: [Job]) {
+  expected = [0, 1].filter_map(
+    at => nearest_with_room(jobs[at], jobs[1 - at]).map(interval => (at, interval))
+  )
+  options = tab.texts(css(".intervals span"))
+  expect options.size == expected.size
+  for number, (at, interval) in expected {
+    var changed: List<Job> = jobs
+    changed[at].interval = interval
+    dial = slow_turn(changed[0], changed[1])
+    change = "Run {names[at]} every {minutes(interval)}, for a dial of {dial.with_commas()}."
+    tried = try_remedy(tab, css("#intervals-{number} + button"), jobs)
+    check_option(options[number], change, changed, tried)
+  }
+}
+
+type Ending = clear | delay | delay_past_day_7 | no_room
+
+// Returns how the working ends, so that a test can be sure of having met the case that it's for.
+fn check_page(a: Job, b: Job) -> Ending {
   tab = open_jobs(a, b)
-  expect (verdict(tab) == all_clear) == shared_minutes(a, b).is_empty()
   check_dial(tab, a, b)
   check_working(tab, a, b)
   check_list(tab, a, b)
 
-  buttons = [".answer .try.delay", "#cuts-0 + button", "#intervals-0 + button"]
-  for button in buttons.filter(it => tab.count(css(it)) == 1) {
-    tab.click(css(button))
-    (some(one), some(two)) =
-      (job_in_fields(tab, "One"), job_in_fields(tab, "Two")) else panic("a field is unreadable")
-    expect shared_minutes(one, two).is_empty() and verdict(tab) == all_clear
-    tab.back()
+  (waits, is_clear) = (slow_waits([a, b]), shared_minutes(a, b).is_empty())
+  expect sentences(tab, 4)[1].starts_with("So the arcs cannot fit.") == waits.is_empty()
+  expect (tab.count(css(".suggested")) == 0) == (is_clear or waits.is_empty())
+  if is_clear {
+    expect verdict(tab) == all_clear
+    check_leeway(tab, [a, b])
+    :clear
+  } else if waits is [best, other] {
+    check_delays(tab, [a, b], best, other)
+    if waits.any(wait => [a, b][wait.job].start + wait.delay >= week) {
+      :delay_past_day_7
+    } else {
+      :delay
+    }
+  } else {
+    check_cuts(tab, [a, b])
+    check_intervals(tab, [a, b])
+    :no_room
   }
+}
+
+test "the dial, the working and the list agree, and every remedy does as it says" (
+  small: SmallJobs,
+) {
+  set_time_limit(10m)
+  (a, b) = small.jobs()
+  _ = check_page(a, b)
 }
 
 test "random use never breaks the page" {

@@ -26,6 +26,15 @@ test "Back takes back all the nudges of one arc" with test_tabs {
   expect verdict(tab) == first_verdict
 }
 
+test "Back takes back a remedy, and leaves the entry before it" with test_tabs {
+  tab = open_tab("/")
+  tab.type("Report runs for", "9")
+  tab.click(css(".answer .try"))
+  expect verdict(tab) == all_clear
+  tab.back()
+  expect verdict(tab) == first_verdict and tab.value("Report runs for") == "9 min"
+}
+
 test "a damaged link says so, until something is entered" with test_tabs {
   tab = open_tab("/?a=60,5,0,Sync&b=45,")
   expect tab.count(css(".notice")) == 1 and verdict(tab) == first_verdict

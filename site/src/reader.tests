@@ -39,12 +39,29 @@ pub fn figures(tab: BrowserTab, article: Int) -> List<Text> {
   tab.texts(css("#article-{article} .equation, #article-{article} .term"))
 }
 
+// The numbers in an article's sum, each with its sign.
+pub fn amounts(tab: BrowserTab, article: Int) -> List<Int> {
+  tab.texts(css("#article-{article} .figure")).map(figure => {
+    figure.replace("−", "-").replace(" ", "").replace(",", "").to_int() else panic("not a number")
+  })
+}
+
+fn outline_numbers(tab: BrowserTab, selector: Str) -> List<F64> {
+  outline = tab.attribute(css(selector), "d") else panic("a band has an outline")
+  outline.split(' ').list().filter_map(word => word.to_float())
+}
+
+// Halfway between a drawn band's edges, which tells what ring it's in.
+pub fn band_radius(tab: BrowserTab, selector: Str) -> F64 {
+  numbers = outline_numbers(tab, selector)
+  (numbers[2] + numbers[18]) / 2.0
+}
+
 // The minutes that a drawn band covers, going clockwise. They're measured from the three points on
 // its outer edge, since its two ends alone can't tell a full turn from none.
 pub fn band_minutes(tab: BrowserTab, selector: Str, dial: Int) -> List<Int> {
   if tab.count(css(selector)) == 0 { return [] }
-  outline = tab.attribute(css(selector), "d") else panic("a band has an outline")
-  numbers = outline.split(' ').list().filter_map(word => word.to_float())
+  numbers = outline_numbers(tab, selector)
   full_turn = 2 * dial  // The middle of a band may be at a half minute.
   halves = [0, 7, 14].map(at => {
     degrees = numbers[at + 1].atan2(numbers[at]) * 57.29578 + 450.0

@@ -1,4 +1,5 @@
-// A slow, plain model for the tests, which knows nothing of dials or common measures.
+// A slow, plain model for the tests, which walks through minutes and runs, and calls none of the
+// rules.
 import ./job { Job }
 
 pub type Few = Int where 1 <= it <= 6
@@ -69,4 +70,37 @@ pub fn slow_turn(a: Job, b: Job) -> Int {
   while a.interval % span != 0 or b.interval % span != 0 { span -= 1 }
 
   span
+}
+
+// Whether `job` ever starts a run while `other`, put off by `delay` minutes, is running.
+fn starts_during(job: Job, other: Job, delay: Int) -> Bool {
+  horizon = max(job.start, other.start + delay) + slow_pattern(job, other)
+  for start in job.start..horizon by job.interval {
+    if is_running(other, start - delay) { return true }
+  }
+
+  false
+}
+
+// Nudges `moved` a minute at a time. After either job's interval, every position has been tried.
+pub fn slow_delay(fixed: Job, moved: Job) -> Int? {
+  for delay in 0..min(fixed.interval, moved.interval) {
+    if not starts_during(fixed, moved, delay) and not starts_during(moved, fixed, -delay) {
+      return delay
+    }
+  }
+
+  none
+}
+
+// The least time from the end of a run of `job` to the next start of `other`.
+pub fn slow_leeway(job: Job, other: Job) -> Int {
+  var waits = List<Int>(), next: Int = other.start
+  for start in job.start..max(job.start, other.start) + slow_pattern(job, other) by job.interval {
+    while next < start { next += other.interval }
+
+    waits.push(next - start - job.length)
+  }
+
+  waits.min() else panic("a pattern has a run")
 }
