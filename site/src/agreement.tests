@@ -4,7 +4,8 @@ import ./reader {
   all_clear, amounts, band_minutes, band_radius, figures, job_in_fields, listed_rows, open_jobs,
   sentences, verdict,
 }
-import ./rules/job { Job, week }
+import ./rules/everyday { EverydayJobs }
+import ./rules/job { Job, day, hour, week }
 import ./rules/model {
   SmallJobs, running_minutes, shared_minutes, slow_collisions, slow_delay, slow_leeway,
   slow_pattern, slow_turn,
@@ -270,6 +271,51 @@ test "the dial, the working and the list agree, and every remedy does as it says
   set_time_limit(10m)
   (a, b) = small.jobs()
   _ = check_page(a, b)
+}
+
+test "the page is right about daily and weekly jobs" (everyday: EverydayJobs, wanted: Ending) {
+  set_time_limit(10m)
+  (a, b) = match wanted {
+    :clear => everyday.that_are_clear()
+    :delay => everyday.that_need_a_delay()
+    :delay_past_day_7 => everyday.that_wait_past_day_7()
+    :no_room => everyday.that_cannot_fit()
+  }
+
+  // Any delay may happen to pass day 7.
+  ending = check_page(a, b)
+  expect ending == wanted or (wanted == :delay and ending == :delay_past_day_7)
+}
+
+test "the page is right at the ends of the week and of the dial" {
+  set_time_limit(2m)
+  nightly = Job { interval: day, length: hour, start: 23 * hour }
+  weekly = Job { interval: week, length: 2 * hour, start: week - 30 }
+
+  // The weekly job waits until the last minute of day 7, and then until the first of day 8.
+  expect check_page(Job { ..nightly, length: 59 }, weekly) == :delay
+  expect check_page(nightly, weekly) == :delay_past_day_7
+
+  // The longest dial is just filled, and then overfilled by a minute.
+  last_minute = Job { interval: week, length: 1, start: week - 1 }
+  all_but_one = Job { interval: week, length: week - 1, start: 0 }
+  expect check_page(all_but_one, last_minute) == :clear
+  expect check_page(Job { ..all_but_one, start: 1 }, last_minute) == :delay_past_day_7
+  expect check_page(Job { ..all_but_one, length: week }, last_minute) == :no_room
+
+  // The shortest dial, in a pattern that lasts 61 weeks.
+  expect check_page(Job { interval: 61, length: 5, start: 0 }, last_minute) == :no_room
+}
+
+// The simulated browser can't tell whether the last column shows, and Chromium is slower.
+test "each row says when its collision comes again" {
+  set_time_limit(2m)
+  weekly = Job { interval: week, length: 13 * hour, start: 6 * day + 20 * hour }
+  other = Job { interval: each(hour, 25 * hour, day), length: 20, start: 2 * hour }
+  times = slow_collisions(weekly, other).map(((from, _)) => from)
+  expect not times.is_empty()
+  expect listed_rows(open_jobs(weekly, other), [2, 5]).map(row => (row[0], row[1]))
+    == times.map(from => (stamp(from), stamp(from + slow_pattern(weekly, other))))
 }
 
 test "random use never breaks the page" {
