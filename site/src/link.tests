@@ -6,6 +6,19 @@ test "a job that's incomplete or out of range isn't read" {
   expect read(text, "60,5,0,B") is none and read("60,5,0,B", text) is none
 }
 
+test "a link may have the longest name that a field takes, and no longer" {
+  expect read("60,5,0,{"é".repeat(24)}", "60,5,0,B")?.a_name == "é".repeat(24)
+  expect read("60,5,0,{"é".repeat(25)}", "60,5,0,B") is none
+}
+
+test "a name that looks like part of an address changes no figure" with test_tabs {
+  name = each("&b=1,1,1,x", "%26b%3D", "%", "#", "?a=1", ",1,2,", "a+b c", "../..", "🌙".repeat(12))
+  tab = open_tab("/")
+  tab.type("First job's name", name)
+  tab.reload()
+  expect tab.value("First job's name") == name and verdict(tab) == first_verdict
+}
+
 test "the work survives a reload, and a copied link opens it elsewhere" with test_tabs {
   tab = open_tab("/")
   tab.type("Report first starts", "0:44")

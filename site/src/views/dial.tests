@@ -78,3 +78,12 @@ test "the arrow keys move an arc a minute at a time" {
   tab.press_in("Arc of Backup", "left")
   expect tab.texts(css(".state")) == ["all clear"]
 }
+
+test "Page Up and Page Down move an arc ten minutes, even over the end of the week" {
+  tab = open_with(["1 day", "30", "0:00"], ["1 week", "5", "day 7, 23:55"])
+  expect verdict(tab) == all_clear
+  tab.press_in("Arc of Report", "PageUp")
+  expect tab.value("Report first starts") == "00:05" and tab.texts(css(".state")) == ["5 shared"]
+  tab.press_in("Arc of Report", "PageDown")
+  expect tab.value("Report first starts") == "day 7, 23:55" and verdict(tab) == all_clear
+}
