@@ -49,13 +49,10 @@ pub proof fn every_run_folds_onto_its_arc(job: Job, dial: Int, run: Int, minute:
   claim covers(arc_of(job, dial), minute, dial)
     == any elapsed in 0..job.length { (begins(job, run) + elapsed).floor_mod(dial) == minute }
 
+  // The run first reaches that minute when it has gone clockwise to it from its start.
   (start, arc) = (begins(job, run), arc_of(job, dial))
   every_run_starts_where_its_arc_does(job, dial, run)
   goes_round(start, clockwise(arc.from, minute, dial), dial)
-  prove (start + clockwise(arc.from, minute, dial)).floor_mod(dial) == minute
-  prove every elapsed in 0..job.length { covers(arc, (start + elapsed).floor_mod(dial), dial) } by {
-    if elapsed < dial { goes_round(start, elapsed, dial) }
-  }
 }
 
 // The parts of the dial that both jobs' arcs cover. There are two if each reaches the other's

@@ -29,6 +29,8 @@ pub fn spare(a: Job, b: Job) -> Int {
   claim (result >= 0) == can_be_parted(a, b)
 
   room = turn(a, b) - a.length - b.length
+
+  // If there's room, `b` can start just as `a` ends. If there's none, no delay makes any.
   proof dial_decides(a, b, turn(a, b), a.start + a.length - b.start)
   prove every delay: Int {
     if stay_clear(a, b, delay) { room >= 0 }

@@ -177,14 +177,7 @@ pub fn nearest_interval(schedule: Schedule, side: Side) -> Remedy? {
       if (tried - job.interval).abs() < distance { not makes_room(tried, job, other) }
     }
 
-    for at, minutes in [job.interval - distance, job.interval + distance] {
-      invariant every tried: Minutes {
-        if at > 0 and tried == job.interval - distance
-            or at > 1 and tried == job.interval + distance {
-          not makes_room(tried, job, other)
-        }
-      }
-
+    for minutes in [job.interval - distance, job.interval + distance] {
       interval = Minutes.of(minutes) else continue
       changed = Job { ..job, interval }
       prove turn(changed, other) == turn(other, changed)

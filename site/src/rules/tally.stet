@@ -25,12 +25,12 @@ pub proof fn each_listed_minute_is_shared(a: Job, b: Job, entry: Collision, time
   require collisions(a, b).has(entry) and entry.from <= time < entry.to
   claim is_shared(a, b, time.floor_mod(turn(a, b)))
 
+  // Both jobs are running then, so both arcs cover that minute.
   dial = turn(a, b)
   minute = time.floor_mod(dial)
   every_run_folds_onto_its_arc(a, dial, entry.a_run, minute)
   every_run_folds_onto_its_arc(b, dial, entry.b_run, minute)
-  prove covers(arc_of(a, dial), minute, dial)
-  prove covers(arc_of(b, dial), minute, dial)
+  prove covers(arc_of(a, dial), minute, dial) and covers(arc_of(b, dial), minute, dial)
 }
 
 pub proof fn each_shared_minute_is_listed(a: Job, b: Job, minute: Int) {
@@ -50,8 +50,6 @@ pub proof fn each_shared_minute_is_listed(a: Job, b: Job, minute: Int) {
   } by {
     every_run_starts_where_its_arc_does(a, dial, entry.a_run)
     goes_round(begins(a, entry.a_run), into_a, dial)
-    time = begins(a, entry.a_run) + into_a
-    prove entry.from <= time < entry.to and time.floor_mod(dial) == minute
   }
 }
 
@@ -81,13 +79,12 @@ proof fn list_has_two_lags_at_most(a: Job, b: Job) {
 
   (dial, ahead, listed) = (turn(a, b), gap(a, b), collisions(a, b))
   laps = (b.start - a.start).floor_div(dial)
-  prove b.start - a.start == laps * dial + ahead
   prove every entry in listed {
     lag(a, b, entry) == ahead or lag(a, b, entry) == ahead - dial
   } by {
+    // Any lag is the gap and some whole turns, and runs that overlap start less than a turn apart.
     turns = laps + turns_in(entry.b_run, b.interval, dial) - turns_in(entry.a_run, a.interval, dial)
     prove lag(a, b, entry) == turns * dial + ahead
-    prove -dial < lag(a, b, entry) < dial
     prove turns == 0 or turns == -1
   }
 
@@ -96,6 +93,7 @@ proof fn list_has_two_lags_at_most(a: Job, b: Job) {
   total_of_two_lags(a, b, listed, ahead, ahead - dial)
 }
 
+// The total of a list that has no lags but these two, and has each of them if it's a collision.
 proof fn total_of_two_lags(a: Job, b: Job, listed: [Collision], one: Int, other: Int) {
   require one != other
   require every entry in listed {
@@ -107,21 +105,6 @@ proof fn total_of_two_lags(a: Job, b: Job, listed: [Collision], one: Int, other:
   require overlap_at(a, b, one) == 0 or any entry in listed { lag(a, b, entry) == one }
   require overlap_at(a, b, other) == 0 or any entry in listed { lag(a, b, entry) == other }
   claim minutes_in_list(listed) == overlap_at(a, b, one) + overlap_at(a, b, other)
-
-  if listed.size > 2 {
-    prove lag(a, b, listed[0]) != lag(a, b, listed[1])
-    prove lag(a, b, listed[0]) != lag(a, b, listed[2])
-    prove lag(a, b, listed[1]) != lag(a, b, listed[2])
-  }
-
-  prove listed.size <= 2
-  if listed.size == 2 {
-    prove lag(a, b, listed[0]) != lag(a, b, listed[1])
-    prove listed == [listed[0], listed[1]]
-    prove minutes_in_list(listed) == listed[0].length() + listed[1].length()
-  } else if listed.size == 1 {
-    prove minutes_in_list(listed) == listed[0].length()
-  }
 }
 
 proof fn dial_has_the_same_two(a: Job, b: Job) {
