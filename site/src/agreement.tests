@@ -303,6 +303,11 @@ test "the page is right at the ends of the week and of the dial" {
   expect check_page(Job { ..all_but_one, start: 1 }, last_minute) == :delay_past_day_7
   expect check_page(Job { ..all_but_one, length: week }, last_minute) == :no_room
 
+  // Either job must wait for days, and with longer runs there are three ways to cut them.
+  three_days = Job { interval: week, length: 3 * day, start: day }
+  expect check_page(three_days, three_days) == :delay
+  expect check_page(three_days, Job { ..three_days, length: 5 * day }) == :no_room
+
   // The shortest dial, in a pattern that lasts 61 weeks.
   expect check_page(Job { interval: 61, length: 5, start: 0 }, last_minute) == :no_room
 }

@@ -20,12 +20,13 @@ pub data EverydayJobs {
   lengths: (Minutes, Minutes),
   starts: (Start, Start),
   is_swapped: Bool,
+  may_lap_the_dial: Bool,
 }
 
 fn EverydayJobs.dial(self) -> Int { @periods.0.minutes.gcd(@periods.1.minutes) }
 
-// Brings a drawn length into 1..=most.
-fn at_most(drawn: Int, most: Int) -> Int { (drawn - 1) % most + 1 }
+// Brings a drawn number into 1..=most. Those lean small, so a large prime scatters them.
+fn at_most(drawn: Int, most: Int) -> Int { (drawn - 1) * 7919 % most + 1 }
 
 fn EverydayJobs.with_lengths(self, a_length: Int, b_length: Int) -> (Job, Job) {
   a = Job { interval: @periods.0.minutes, length: a_length, start: @starts.0 }
@@ -66,6 +67,7 @@ pub fn EverydayJobs.that_wait_past_day_7(self) -> (Job, Job) {
 
 // No run is over eight turns, which keeps the list to two pages.
 pub fn EverydayJobs.that_cannot_fit(self) -> (Job, Job) {
-  a_length = at_most(@lengths.0, 8 * @dial())
-  @with_lengths(a_length, max(at_most(@lengths.1, 8 * @dial()), @dial() - a_length + 1))
+  longest = if @may_lap_the_dial { 8 * @dial() } else { @dial() }
+  a_length = at_most(@lengths.0, longest)
+  @with_lengths(a_length, max(at_most(@lengths.1, longest), @dial() - a_length + 1))
 }
