@@ -28,28 +28,48 @@ that definition, which compares two runs and knows nothing of dials.
 
 **Proved,** for any two jobs that the page accepts and all their runs, however late:
 
-- The arcs share some of the dial exactly when some two runs collide, and exactly then the list of
-  collisions isn't empty. The shared part is just the minutes that both arcs cover.
+- The pattern is the shortest span that both intervals divide, and the dial the longest that divides
+  both.
+- An arc is as long as its run, or else goes all the way round. It covers just the minutes of the
+  dial that the job's runs pass through.
+- The arcs share some of the dial exactly when some two runs collide. The minutes that they share
+  are just those that the listed collisions pass through. If neither run is longer than the dial, the
+  list's minutes add up to the dial's.
 - Every entry in that list is a real collision, with the right beginning and end. They're in order,
-  and none is left out unless it repeats one from a pattern before.
+  and none is left out unless it repeats one from a pattern before. None is listed twice, as itself
+  or as a repeat.
 - The arcs are found too long to fit exactly when no change of start time would part the jobs.
-- Otherwise a delay is found for each job, no smaller one would do, and the shorter comes first.
-- After any suggested delay, cut or new interval, the jobs never collide. A cut leaves runs that
-  just fill the dial.
+- Otherwise a delay is found for each job, no smaller one would do, and the shorter comes first. It
+  changes only that job's first start.
+- The amount that the runs must lose is enough, and no less is, however they share it, so long as
+  each keeps a minute.
+- A cut takes just that amount, lengthens neither run, and keeps both intervals and starts. There's
+  one whenever the runs are too long, unless the dial is a single minute.
+- A new interval changes only that job's interval. It's the nearest that lets the jobs be parted, and
+  the shorter in a tie. There's one whenever any interval up to a week would do.
+- A cut or a new interval comes with the smallest delay that the changed jobs then need. After any
+  suggested delay, cut or new interval, the jobs never collide.
+- A job that overruns by the amount given stays clear, even if the other uses all of its own amount
+  too. With a minute more on every run, it collides.
+- For any stretch of time, the bars that are worked out for a timeline cover just the minutes when
+  that job runs, and the red ones when both do.
+- Working out the list, the shared arcs, the remedies and the overruns always ends, without a panic.
 
-These say what a calculation returns. That it returns without a panic is only tested.
+The proofs stop at what the functions in site/src/rules return. That a view calls them with the right
+jobs, and shows what it gets, is only tested. Moving an arc, adding up the minutes and working out a
+timeline aren't proved free of panics. The limits on an interval, a run and a start are part of their
+types, and are checked at run time wherever they aren't proved.
 
 **Only tested:**
 
-- That the pattern is the shortest, that no collision is listed twice, and that the list's minutes
-  add up to the dial's when neither run is longer than the dial.
-- That each job's own arc is as long as its run, and that a delay names the right job. The
-  claims share those small helpers with the code.
-- That a cut is offered whenever there is one, and that a suggested interval is the nearest.
-- All that's drawn or worded: the sentences, the sums in the margin, how much a job may overrun, the
-  dial's shapes and the timelines. Page tests compare them with answers worked by hand, and one
-  compares the page with a walk through the minutes of generated jobs.
-- Typing, dragging, links, Back, and fitting a phone.
+- The sentences, the sums in the margin, the dial's shapes, the list's rows and the buttons. Page
+  tests compare them with answers worked by hand. site/src/agreement.tests also compares the page with
+  a walk through the minutes of generated jobs, from tiny ones to weekly ones that wait past day 7. It
+  measures the arcs, reads every row and presses every remedy.
+- Which stretch of time a picture shows, and how its bars are drawn. The drawing, and the list's
+  "Again at", are only read back for chosen jobs.
+- Which ways of sharing a cut are offered.
+- Reading and writing times, typing, dragging, links, Back, and fitting a phone.
 
 The layout for printing isn't tested.
 
