@@ -1,5 +1,17 @@
 import test_tabs { css, open_tab }
+import ./examples
 import ./reader { all_clear, first_verdict, verdict }
+
+// What the page makes of an address.
+fn opened(address: Str) -> Problem? {
+  parameters = address.trim_prefix("?").split('&').list()
+  values = ["a=", "b="].map(name => {
+    found = parameters.filter_map(parameter => parameter.strip_prefix(name)).join("")
+    found.percent_decode_lenient().utf8_lossy()
+  })
+
+  read(values[0], values[1])
+}
 
 test "a job that's incomplete or out of range isn't read" {
   text = each("", "60,5", "0,5,0,A", "60,0,0,A", "60,5,-1,A", "60,5,10080,A", "x,5,0,A")
@@ -9,6 +21,14 @@ test "a job that's incomplete or out of range isn't read" {
 test "a link may have the longest name that a field takes, and no longer" {
   expect read("60,5,0,{"é".repeat(24)}", "60,5,0,B")?.a_name == "é".repeat(24)
   expect read("60,5,0,{"é".repeat(25)}", "60,5,0,B") is none
+}
+
+// A browser lets text run past `maxlength` while it's being composed, as Chinese or Japanese is.
+// A test's tab can't compose, so this takes the steps that the field's handler does.
+test "a name that runs past its limit is cut, and the jobs are kept" {
+  entered = examples.all[1].problem
+  expect opened("{write(entered.with_name(:a, "x".repeat(25)))}")
+    == Problem { ..entered, a_name: "x".repeat(24) }
 }
 
 test "a name that looks like part of an address changes no figure" with test_tabs {
