@@ -1,5 +1,5 @@
 // A problem as an address, such as "?a=90,14,0,Backup&b=120,10,38,Report".
-import ./problem { Problem, max_name_length }
+import ./problem { JobName, Problem }
 import ./rules/job { Job, Minutes, Start }
 import ./rules/schedule { Schedule }
 
@@ -17,11 +17,10 @@ pub fn read(first: Str, second: Str) -> Problem? {
 }
 
 // The name comes last, since it may have commas of its own.
-fn read_job(text: Str) -> (Text, Job)? {
+fn read_job(text: Str) -> (JobName, Job)? {
   parts = text.split(',').list()
   [interval, length, start, ..] = parts else return none
-  name = parts[3..].join(",")
-  if name.char_count() > max_name_length { return none }
+  name = try JobName.of(parts[3..].join(","))
   job = Job {
     interval: try Minutes.of(try interval.to_int()),
     length: try Minutes.of(try length.to_int()),

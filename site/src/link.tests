@@ -13,6 +13,11 @@ fn opened(address: Str) -> Problem? {
   read(values[0], values[1])
 }
 
+// The address is the only place where the reader's work is kept.
+test "every problem is read back from its address" (entered: Problem) {
+  expect opened("{write(entered)}") == entered
+}
+
 test "a job that's incomplete or out of range isn't read" {
   text = each("", "60,5", "0,5,0,A", "60,0,0,A", "60,5,-1,A", "60,5,10080,A", "x,5,0,A")
   expect read(text, "60,5,0,B") is none and read("60,5,0,B", text) is none

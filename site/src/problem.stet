@@ -2,8 +2,10 @@ import ./rules/schedule { Schedule, Side }
 
 pub const max_name_length = 24
 
+pub type JobName = Text where it.char_count() <= max_name_length
+
 // Everything that the reader has entered. The names are as she typed them.
-pub data Problem { a_name: Text, b_name: Text, schedule: Schedule }
+pub data Problem { a_name: JobName, b_name: JobName, schedule: Schedule }
 
 pub fn Problem.typed_name(self, side: Side) -> Text {
   if side == :a { @a_name } else { @b_name }
