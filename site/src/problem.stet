@@ -22,6 +22,10 @@ fn Problem.name_or_letter(self, side: Side) -> Text {
   if name.is_blank() { "Job {side.name.upper_ascii()}" } else { name.trim() }
 }
 
-pub fn Problem.with_name(self, side: Side, name: Str) -> Problem {
+// A field's `maxlength` doesn't hold while text is being composed, so the name is cut here too.
+pub fn Problem.with_name(self, side: Side, typed: Str) -> Problem {
+  claim never panics
+
+  name = typed.first_chars(max_name_length)
   if side == :a { Problem { ..self, a_name: name } } else { Problem { ..self, b_name: name } }
 }
