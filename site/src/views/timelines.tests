@@ -41,3 +41,11 @@ test "a picture of part of the pattern says so" {
   expect tab.has_text(css(".overview"), "Part of the pattern")
   expect tab.has_text(css(".strips"), "10,100 strips of 1 minute. Here are 14 of them")
 }
+
+test "a first run that passes the top of the dial is drawn to its end" {
+  tab = open_with(["60", "10", "0:55"], ["60", "20", "0:58"])
+  expect bars(tab, ".stacked .bars-both") == [(58, 7), (-2, 7)]
+  expect tab.texts(css(".strip")) == ["00:00", "01:00", "stacked"]
+  expect bars(tab, ".strip:nth-of-type(1) .bars-both") == [(58, 2)]
+  expect bars(tab, ".strip:nth-of-type(2) .bars-both") == [(0, 5), (58, 2)]
+}
