@@ -85,9 +85,31 @@ pub fn overview(a: Job, b: Job, focus: Int) -> Span {
   Span { from, to: from + longest }
 }
 
+spec fn are_alike(a: Job, b: Job, one: Int, other: Int) -> Bool {
+  is_busy(a, one) == is_busy(a, other) and is_busy(b, one) == is_busy(b, other)
+}
+
+// Whatever the jobs are doing at `time`, one of the strips shows it at the same minute of the dial.
+spec fn is_on_a_strip(a: Job, b: Job, shown: [Span], time: Int) -> Bool {
+  any strip in shown { are_alike(a, b, time, strip.from + time % turn(a, b)) }
+}
+
 // One pattern cut into turns of the dial, or as many as there's room for. One of them holds
 // `focus`.
 pub fn strips(a: Job, b: Job, focus: Int) -> List<Span> {
+  claim every strip in result {
+    strip.from % turn(a, b) == 0 and strip.to == strip.from + turn(a, b)
+  }
+
+  // Strips that pass for a whole pattern leave out nothing that happens once both jobs have begun.
+  claim if result.size >= pattern_of(a, b).length / turn(a, b) {
+    every time: Int {
+      if time >= a.start and time >= b.start { is_on_a_strip(a, b, result, time) }
+    }
+  } else {
+    result.size == max_strips
+  }
+
   dial = turn(a, b)
   count = min(pattern_of(a, b).length / dial, max_strips)
   first = max(max(a.start, b.start) / dial, focus / dial - count * 3 / 4)

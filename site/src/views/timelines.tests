@@ -1,5 +1,8 @@
 import test_tabs { BrowserTab, css, open_tab }
-import ../reader { open_with }
+import ../reader { open_jobs, open_with }
+import ../rules/job { Job }
+import ../rules/model { SmallJobs, is_running, slow_pattern, slow_turn }
+import ../text/reading { read_start }
 
 with test_tabs
 
@@ -48,4 +51,55 @@ test "a first run that passes the top of the dial is drawn to its end" {
   expect tab.texts(css(".strip")) == ["00:00", "01:00", "stacked"]
   expect bars(tab, ".strip:nth-of-type(1) .bars-both") == [(58, 2)]
   expect bars(tab, ".strip:nth-of-type(2) .bars-both") == [(0, 5), (58, 2)]
+}
+
+// The minutes of a picture that one kind of bar covers.
+fn drawn(tab: BrowserTab, picture: Str, lane: Lane, width: Int) -> List<Int> {
+  found = bars(tab, "{picture} .bars-{lane.name}")
+  List
+    .filled_by(width, minute => minute)
+    .filter(minute => found.any(((from, length)) => from <= minute < from + length))
+}
+
+// Compares a picture with what the jobs do in `window`, and returns each lane's minutes.
+fn check_picture(tab: BrowserTab, picture: Str, window: Span, a: Job, b: Job) -> List<List<Int>> {
+  expect tab.attribute(css("{picture} svg"), "viewBox") == "0 0 {window.length()} 10"
+  minutes = List.filled_by(window.length(), minute => minute)
+  running = [a, b].map(job => minutes.filter(minute => is_running(job, window.from + minute)))
+  lanes = Lane.all.map(lane => drawn(tab, picture, lane, window.length()))
+  expect lanes == [running[0], running[1], running[0].filter(minute => running[1].has(minute))]
+  lanes
+}
+
+fn labels(tab: BrowserTab, selector: Str) -> List<Int> {
+  tab.texts(css(selector)).map(label => Int(read_start(label) else panic("not a time")))
+}
+
+test "the pictures show what their labels say, and a pattern's strips make the stack" (
+  small: SmallJobs,
+) {
+  set_time_limit(5m)
+  (a, b) = small.jobs()
+  (tab, dial) = (open_jobs(a, b), slow_turn(a, b))
+
+  ends = labels(tab, ".ends span")
+  _ = check_picture(tab, ".overview", Span { from: ends[0], to: ends[1] }, a, b)
+  begun = max(a.start, b.start)
+  expect tab.has_text(css(".overview"), "One whole pattern")
+    == (ends[0] <= begun and ends[1] == begun + slow_pattern(a, b))
+
+  var pictures = List<List<List<Int>>>()
+  for at, from in labels(tab, ".strip:not(.stacked)") {
+    window = Span { from, to: from + dial }
+    pictures.push(check_picture(tab, ".strip:nth-of-type({at + 1})", window, a, b))
+  }
+
+  is_partial = pictures.size * dial < slow_pattern(a, b)
+  expect tab.has_text(css(".strips"), "Here are {pictures.size} of them") == is_partial
+  for at, lane in Lane.all {
+    on_strips = pictures.flat_map(lanes => lanes[at])
+    stacked = drawn(tab, ".stacked", lane, dial)
+    expect on_strips.all(minute => stacked.has(minute))
+    expect is_partial or stacked.all(minute => on_strips.has(minute))
+  }
 }
