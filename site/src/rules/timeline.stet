@@ -1,5 +1,6 @@
 // Which stretches of the timeline are pictured, and when the jobs are busy in them.
 import ./fold { turn }
+import ./fold_lemmas { turns_in }
 import ./job { Job, begins, ends }
 import ./pattern { pattern_of }
 
@@ -111,7 +112,65 @@ pub fn strips(a: Job, b: Job, focus: Int) -> List<Span> {
   }
 
   dial = turn(a, b)
-  count = min(pattern_of(a, b).length / dial, max_strips)
-  first = max(max(a.start, b.start) / dial, focus / dial - count * 3 / 4)
-  List.filled_by(count, at => Span { from: (first + at) * dial, to: (first + at + 1) * dial })
+  total = pattern_of(a, b).length / dial
+  first = max(max(a.start, b.start) / dial, focus / dial - min(total, max_strips) * 3 / 4)
+
+  // The strip in which the jobs begin may lack the end of a run, and then the pattern follows it.
+  lead_in = Int(first * dial < max(steady_from(a), steady_from(b)))
+  count = if total <= max_strips { lead_in + total } else { max_strips }
+  shown =
+    List.filled_by(count, at => Span { from: (first + at) * dial, to: (first + at + 1) * dial })
+  prove every time: Int {
+    if total <= max_strips and time >= a.start and time >= b.start {
+      is_on_a_strip(a, b, shown, time)
+    }
+  } by {
+    prove shown[count - 1].to == (first + lead_in) * dial + pattern_of(a, b).length
+    at = lead_in + matching_turn(a, b, first + lead_in, time)
+    prove are_alike(a, b, time, shown[at].from + time % dial)
+  }
+
+  shown
+}
+
+// From this time on, a job is busy just when it would be if it had always been running.
+fn steady_from(job: Job) -> Int { job.start - max(0, job.interval - job.length) }
+
+// The upper limit is there because `is_busy` numbers the runs with an Int.
+spec fn is_steady(job: Job, time: Int) -> Bool { steady_from(job) <= time <= Int.max_value() }
+
+// Of the turns in the pattern that begins with turn `first`, the one that repeats `time`.
+spec fn matching_turn(a: Job, b: Job, first: Int, time: Int) -> Int {
+  require time >= 0 and is_steady(a, time) and is_steady(b, time)
+  require is_steady(a, first * turn(a, b)) and is_steady(b, first * turn(a, b))
+  require first * turn(a, b) + pattern_of(a, b).length <= Int.max_value()
+  claim 0 <= result < pattern_of(a, b).length / turn(a, b)
+  claim are_alike(a, b, time, (first + result) * turn(a, b) + time % turn(a, b))
+
+  (dial, pattern) = (turn(a, b), pattern_of(a, b))
+  total = turns_in(pattern.a_runs, a.interval, dial)
+  (repeats, at) = ((time / dial - first).floor_div(total), (time / dial - first).floor_mod(total))
+  pictured = (first + at) * dial + time % dial
+  prove time == pictured + repeats * pattern.length
+  proof busy_repeats(a, pictured, repeats * pattern.a_runs)
+  proof busy_repeats(b, pictured, repeats * pattern.b_runs)
+  at
+}
+
+proof fn busy_repeats(job: Job, time: Int, runs: Int) {
+  require is_steady(job, time) and is_steady(job, time + runs * job.interval)
+  claim is_busy(job, time) == is_busy(job, time + runs * job.interval)
+
+  prove latest_run(job, time + runs * job.interval) == latest_run(job, time) + runs
+}
+
+// The last run to have started by `time`, or -1 if none has. It settles whether the job is busy.
+spec fn latest_run(job: Job, time: Int) -> Int {
+  require is_steady(job, time)
+  claim begins(job, result) <= time < begins(job, result + 1)
+  claim is_busy(job, time) == (time < ends(job, result))
+
+  run = (time - job.start).floor_div(job.interval)
+  prove if time < ends(job, run) { 0 <= run <= time and begins(job, run) <= time }
+  run
 }

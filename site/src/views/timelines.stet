@@ -101,6 +101,9 @@ pub view Strips() {
     <figcaption>
       "The pattern makes {words.counted(total, "strip")} of {words.minutes(dial)}."
       if shown.size < total { " Here are {shown.size} of them, and the stack of them all." }
+      if shown.size > total {
+        " One more is drawn first, in which the jobs are getting started."
+      }
     </figcaption>
   </figure>
 }

@@ -51,6 +51,7 @@ test "a first run that passes the top of the dial is drawn to its end" {
   expect tab.texts(css(".strip")) == ["00:00", "01:00", "stacked"]
   expect bars(tab, ".strip:nth-of-type(1) .bars-both") == [(58, 2)]
   expect bars(tab, ".strip:nth-of-type(2) .bars-both") == [(0, 5), (58, 2)]
+  expect tab.has_text(css(".strips"), "makes 1 strip of 60 minutes. One more is drawn first")
 }
 
 // The minutes of a picture that one kind of bar covers.
@@ -96,6 +97,7 @@ test "the pictures show what their labels say, and a pattern's strips make the s
 
   is_partial = pictures.size * dial < slow_pattern(a, b)
   expect tab.has_text(css(".strips"), "Here are {pictures.size} of them") == is_partial
+  expect tab.has_text(css(".strips"), "One more") == (pictures.size * dial > slow_pattern(a, b))
   for at, lane in Lane.all {
     on_strips = pictures.flat_map(lanes => lanes[at])
     stacked = drawn(tab, ".stacked", lane, dial)
