@@ -58,6 +58,14 @@ test "a delay past the end of the first week is still clear" {
   expect verdict(tab) == all_clear and tab.value("Report first starts") == "day 7, 23:05"
 }
 
+test "the note of a remedy gives the delayed start, even where it's past day 7" {
+  (length, button) = each(("2h", ".answer .try"), ("1 day", ".cuts li:last-child button"))
+  tab = open_with(["1 day", "60", "23:20"], ["1 week", length, "day 7, 23:50"])
+  tab.click(css(button))
+  expect tab.value("Report first starts") == "00:20"
+  expect tab.has_text(css(".answer .trial"), "00:20 on day 8")
+}
+
 test "each cut and each new interval does what it says" {
   tab = open_with(["60", "12", "0:00"], ["45", "9", "0:20"])
   expect tab.texts(css(".options span")) == [
