@@ -124,6 +124,14 @@ fn try_remedy(tab: BrowserTab, button: Str, entered: [Job]) -> List<Job> {
     if now.start != was.start {
       changes.push("{name} now first starts at {moment(now.start)}, not {moment(was.start)}.")
     }
+
+    // No remedy advises an earlier start, so the note has to account for one.
+    if now.start < was.start {
+      changes.push(
+        "The delay is to {moment(now.start + now.interval)}. "
+          + "That is past day 7, so the page has entered the run before it."
+      )
+    }
   }
 
   expect tab.texts(css(".answer .trial span")) == changes
