@@ -304,6 +304,10 @@ test "the page is right at the ends of the week and of the dial" {
   expect check_page(Job { ..nightly, length: 59 }, weekly) == :delay
   expect check_page(nightly, weekly) == :delay_past_day_7
 
+  // Both runs are cut, and then the first job waits past day 7.
+  late = Job { interval: 5, length: 5, start: week - 2 }
+  expect check_page(late, Job { interval: 90, length: 5, start: 6657 }) == :no_room
+
   // The longest dial is just filled, and then overfilled by a minute.
   last_minute = Job { interval: week, length: 1, start: week - 1 }
   all_but_one = Job { interval: week, length: week - 1, start: 0 }

@@ -51,19 +51,17 @@ pub fn nudge(side: Side, minutes: Int) {
   set_amount(side, :start, @jobs.job(side).moved(minutes).start)
 }
 
-// The schedule before and after the last remedy that was tried.
-var trial: (Schedule, Schedule)? = none
+// A remedy that was tried, and the schedule that it took the place of.
+pub data Trial { entered: Schedule, remedy: Remedy }
 
-// A remedy can be taken back until the jobs are changed again.
-pub live before_trial = if @trial is some((before, after)) and after == @jobs {
-  some(before)
-} else {
-  none
-}
+var last_trial: Trial? = none
+
+// A remedy can be taken back while the jobs are as it left them.
+pub live trial = if @last_trial is some(last) and last.remedy.after == @jobs { @last_trial } else { none }
 
 pub fn try_remedy(remedy: Remedy) {
-  @trial = (@jobs, remedy.after)
+  @last_trial = Trial { entered: @jobs, remedy }
   reschedule(remedy.after)
 }
 
-pub fn undo_remedy() { reschedule(@before_trial else return) }
+pub fn undo_remedy() { reschedule(@trial?.entered else return) }

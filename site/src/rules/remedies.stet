@@ -16,6 +16,9 @@ pub type Remedy {
   claim stay_clear(@after.a, @after.b, 0)
   claim @delay >= 0 and @after == @before.with_job(@delayed, @before.job(@delayed).moved(@delay))
 
+// The first start that's advised. If it's past day 7, `after` has the run before it instead.
+pub fn Remedy.delayed_start(self) -> Int { @before.job(@delayed).start + @delay }
+
 // The least that `moved` can be put off so as never to collide with `fixed`.
 pub fn smallest_delay(fixed: Job, moved: Job) -> Int? {
   claim (result is none) == every delay: Int { not stay_clear(fixed, moved, delay) }

@@ -2,6 +2,7 @@
 import ../desk
 import ../rules/arcs { arc_of }
 import ../rules/fold { gap, turn }
+import ../rules/job { week }
 import ../rules/leeway { leeway }
 import ../rules/remedies { Remedy, nearest_interval, shortenings }
 import ../rules/schedule { Side }
@@ -55,8 +56,8 @@ view Delaying(best: Remedy, other: Remedy) {
     <p>
       "Turn the arc of " <Name side={best.delayed}/> " forward until it starts just where "
       <Name side={other.delayed}/> " ends. That takes " <strong>{minutes(best.delay)}</strong>
-      ", and no less will do. Start it at {moment(start + best.delay)} instead of {moment(start)}."
-      if best.after.job(best.delayed).start != start + best.delay {
+      ", and no less will do. Start it at {moment(best.delayed_start())} instead of {moment(start)}."
+      if best.delayed_start() >= week {
         " That is past day 7, so the page will enter the run before it as the first."
       }
     </p>

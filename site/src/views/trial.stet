@@ -1,5 +1,6 @@
 import ../desk
 import ../quantity { Quantity }
+import ../rules/job { week }
 import ../rules/remedies { Remedy }
 import ../rules/schedule { Side }
 import ../text/words
@@ -21,15 +22,22 @@ fn change_text(which: Quantity, was: Int, now: Int) -> Text {
 
 // Says what a remedy changed, so that it can be copied to the real scheduler or taken back.
 pub view TrialNote() {
-  before = desk.before_trial else return
+  trial = desk.trial else return
+  remedy = trial.remedy
 
   <div class="trial">
     for side in Side.all {
       for which in Quantity.all {
-        (was, now) = (which.of_job(before.job(side)), which.of_job(desk.jobs.job(side)))
+        (was, now) = (which.of_job(trial.entered.job(side)), which.of_job(desk.jobs.job(side)))
         if was != now {
           <span><Name side={side}/> " now {change_text(which, was, now)}. "</span>
         }
+      }
+      if side == remedy.delayed and remedy.delayed_start() >= week {
+        <span>
+          "The delay is to {words.moment(remedy.delayed_start())}. "
+          "That is past day 7, so the page has entered the run before it. "
+        </span>
       }
     }
     // This appears where the remedy's button was, so the rest of a double click mustn't press it.
