@@ -79,3 +79,8 @@ test "a damaged link says so, until something is entered" with test_tabs {
   tab.type("Report runs for", "9")
   expect tab.count(css(".notice")) == 0
 }
+
+test "a link that's cut off inside its last figure is damaged" with test_tabs {
+  tab = open_tab("/?a=60,10,0,Sync&b=60,20,30")  // It went on with "5,Billing", and they collide.
+  expect tab.count(css(".notice")) == 1
+}
