@@ -18,6 +18,21 @@ test "every problem is read back from its address" (entered: Problem) {
   expect opened("{write(entered)}") == entered
 }
 
+test "an address that's cut off anywhere never opens as other jobs" (entered: Problem) {
+  address = "{write(entered)}"
+  for size in 0..address.size {
+    if opened(address.first_bytes(size)) is some(found) {
+      expect found.schedule == entered.schedule
+    }
+  }
+}
+
+// Mail and chat take it to belong to the sentence.
+test "an address never ends in punctuation" {
+  entered = examples.all[0].problem.with_name(:b, each("", "Misc.", "Why?"))
+  expect "{write(entered)}".bytes.last() is some('a'..='z' | 'A'..='Z' | '0'..='9')
+}
+
 test "a job that's incomplete or out of range isn't read" {
   text = each("", "60,5", "0,5,0,A", "60,0,0,A", "60,5,-1,A", "60,5,10080,A", "x,5,0,A")
   expect read(text, "60,5,0,B") is none and read("60,5,0,B", text) is none
