@@ -1,3 +1,4 @@
+import unicode
 import ./rules/schedule { Schedule, Side }
 
 pub const max_name_length = 24
@@ -11,15 +12,22 @@ pub fn Problem.typed_name(self, side: Side) -> Text {
   if side == :a { @a_name } else { @b_name }
 }
 
-// What the sentences call a job. It's never blank, and never the same as the other job's.
+// A name without what doesn't show: extra spaces, hidden characters, and how an accent was typed.
+fn as_read(name: Str) -> Text {
+  visible = unicode.split_where(name, unicode.is_default_ignorable).join("")
+  unicode.nfd(unicode.words(visible).join(" "))
+}
+
+// What the sentences call a job. It's never blank, and never reads the same as the other job's.
 pub fn Problem.name(self, side: Side) -> Text {
   name = @name_or_letter(side)
-  if name == @name_or_letter(side.other()) { "{name} {side.name.upper_ascii()}" } else { name }
+  is_shared = as_read(name) == as_read(@name_or_letter(side.other()))
+  if is_shared { "{name} {side.name.upper_ascii()}" } else { name }
 }
 
 fn Problem.name_or_letter(self, side: Side) -> Text {
   name = @typed_name(side)
-  if name.is_blank() { "Job {side.name.upper_ascii()}" } else { name.trim() }
+  if as_read(name).is_empty() { "Job {side.name.upper_ascii()}" } else { name.trim() }
 }
 
 // A field's `maxlength` doesn't hold while text is being composed, so the name is cut here too.
