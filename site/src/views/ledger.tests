@@ -37,3 +37,9 @@ test "a page can hold more rows" {
   tab.type("Rows per page", "25")
   expect tab.count(css("tbody tr")) == 12
 }
+
+test "choosing more rows doesn't take the choice away" {
+  tab = open_with(["10", "1", "0:00"], ["1 day", "2h", "1:00"])
+  tab.type("Rows per page", "25")
+  expect tab.is_visible("Rows per page")
+}
