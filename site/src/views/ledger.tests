@@ -1,5 +1,5 @@
 import test_tabs { css, open_tab }
-import ../reader { figures, open_with, sentences }
+import ../reader { figures, listed_rows, open_with, sentences }
 
 with test_tabs
 
@@ -42,4 +42,14 @@ test "choosing more rows doesn't take the choice away" {
   tab = open_with(["10", "1", "0:00"], ["1 day", "2h", "1:00"])
   tab.type("Rows per page", "25")
   expect tab.is_visible("Rows per page")
+}
+
+test "at any size of page, a list can be read to its end and put back to ten rows" {
+  set_time_limit(2m)
+  (size, count) = (each(25, 50, 100), each(11, 25, 26, 100, 101))
+  tab = open_tab("/?a=10,1,0,One&b=1440,{10 * count},0,Two")
+  tab.type("Rows per page", "{size}")
+  expect listed_rows(tab, [1]).map(row => row[0]) == List.filled_by(count, at => "{at + 1}")
+  tab.type("Rows per page", "10")
+  expect tab.count(css("tbody tr")) <= 10
 }
