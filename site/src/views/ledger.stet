@@ -7,6 +7,8 @@ import ../text/words
 import ./print { Article, Term }
 import ./timelines { Meeting }
 
+const smallest_page = 10
+
 data Entry { number: Int, collision: Collision }
 Entry is fields.Fields
 
@@ -42,7 +44,7 @@ pub view Listing() {
 
 view Ledger() {
   var wanted_page = 1
-  var page_size = 10
+  var page_size = smallest_page
 
   task turn_back {
     restart on desk.jobs
@@ -82,6 +84,6 @@ view Ledger() {
         }
       }
     </data_table.Table>
-    if desk.listed.size > @page_size { <data_table.Footer table={@table}/> }
+    if desk.listed.size > smallest_page { <data_table.Footer table={@table}/> }
   </div>
 }
