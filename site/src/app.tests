@@ -80,3 +80,15 @@ test "the largest problem, with the longest names, fits a phone" {
   tab.press_in(css(".ring.job-a"), "right")
   expect tab.texts(css("tbody td:nth-child(3)"))[0] == "2 min"
 }
+
+test "a printed page keeps the jobs and the working, and drops the remedies' buttons" {
+  set_time_limit(120s)
+  tab = open_tab("/?a=60,12,0,Sync&b=45,9,35,Billing")
+  working = css(".answer p, .hub text, .prose > p, .options li > span, .margin, tbody tr")
+  (on_screen, buttons) = (tab.texts(working), tab.texts(css(".try")))
+  tab.set_printing(true)
+  tab.resize(700, 1000)
+  expect tab.texts(working) == on_screen and tab.is_visible("Billing first starts")
+  expect buttons.has("Try it") and tab.texts(css(".try")).is_empty()
+  expect not tab.overflows_horizontally(css("html"))
+}
