@@ -92,3 +92,19 @@ test "a printed page keeps the jobs and the working, and drops the remedies' but
   expect buttons.has("Try it") and tab.texts(css(".try")).is_empty()
   expect not tab.overflows_horizontally(css("html"))
 }
+
+test "every kind of answer fits the paper, whichever way it's turned" {
+  set_time_limit(120s)
+  (a, b) = each(
+    ("60,12,0", "40,8,12"),
+    ("90,14,0", "120,10,38"),
+    ("60,12,0", "45,9,35"),
+    ("10080,10080,0", "10079,10080,10079"),
+  )
+  tab = open_tab("/?a={a},{"W".repeat(24)}&b={b},{"M".repeat(24)}")
+  tab.set_printing(true)
+  for width in [480, 700, 1040] {
+    tab.resize(width, 1000)
+    expect not tab.overflows_horizontally(css("html"))
+  }
+}
