@@ -196,7 +196,7 @@ h2 { margin: 0 0 0.4rem; font-size: 1.2rem; font-variant: small-caps; letter-spa
 
 @media print {
   html, body, .book { background: none; box-shadow: none }
-  .book { display: block; padding: 0 }
+  .book { display: block; padding: 0 0.75rem } /* The table reaches a little past its column. */
   .article, .dial { break-inside: avoid }
   .try, .trial button { display: none }
 }
