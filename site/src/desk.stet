@@ -57,7 +57,11 @@ pub data Trial { entered: Schedule, remedy: Remedy }
 var last_trial: Trial? = none
 
 // A remedy can be taken back while the jobs are as it left them.
-pub live trial = if @last_trial is some(last) and last.remedy.after == @jobs { @last_trial } else { none }
+pub live trial = if @last_trial is some(last) and last.remedy.after == @jobs {
+  @last_trial
+} else {
+  none
+}
 
 pub fn try_remedy(remedy: Remedy) {
   @last_trial = Trial { entered: @jobs, remedy }
