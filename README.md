@@ -6,8 +6,8 @@ says how much shorter the runs must be, or which nearby interval would make room
 
 Enter how often each job repeats, how long it runs and when it first starts, or take one of the five
 examples. Type (`90`, `1h30`, `day 2, 04:30`), drag a slider, or drag an arc on the dial. The arrow
-keys move an arc by a minute, and Escape gives up a drag or an entry. Each remedy has a button that
-tries it. The problem is kept in the address, so a link shares it and Back undoes a change.
+keys move an arc by a minute, and Escape gives up a drag or a typed figure. Each remedy has a button
+that tries it. The problem is kept in the address, so a link shares it and Back undoes a change.
 
 It's written in Stet and needs no server. Stet's pages are experimental, and this one has only been
 tried in Chromium.
@@ -16,6 +16,22 @@ tried in Chromium.
     stet prove          # proves the claims
     stet test           # runs the tests, some of them in Chromium
     stet release        # writes the site to site/dist
+
+## Questions for the owner
+
+- **Should a first start be allowed past day 7?** A delay that passes it is entered as the run before,
+  which for a weekly job is nearly a week earlier. The jobs stay clear and the remedy's note gives
+  both times, but the field and the link hold only the earlier one.
+- **What should the answer be on a dial of one minute?** In example IV it's "9 minutes shorter", which
+  leaves two runs to share a minute. That's true, but can't be entered, and only § 5 says so. The
+  answer could lead with a new interval instead.
+- **How far off may a suggested interval be?** The nearest is offered however far it is, such as 144
+  minutes for a job that runs every 10, beside a daily one of two hours. There could be a limit.
+- **Should the list and the dial always have the same total?** A run that's longer than the dial passes
+  its minutes more than once, so example IV has 25 in the list and 1 on the dial, and the margin says
+  why. The dial could count each pass.
+- **Should printing give every collision?** It gives the rows on screen, with "1–10 of 12" below them.
+  A whole list can have twenty thousand.
 
 ## The rules that it keeps
 
@@ -53,6 +69,8 @@ that definition, which compares two runs and knows nothing of dials.
   too. With a minute more on every run, it collides.
 - For any stretch of time, the bars that are worked out for a timeline cover just the minutes when
   that job runs, and the red ones when both do.
+- If § 2 has strips enough for a whole pattern, then whatever the jobs do once both have begun is on
+  one of them, at the same minute of the dial.
 - Working out the list, the shared arcs, the remedies and the overruns always ends, without a panic.
 
 The proofs stop at what the functions in site/src/rules return. That a view calls them with the right
@@ -66,12 +84,13 @@ types, and are checked at run time wherever they aren't proved.
   tests compare them with answers worked by hand. site/src/agreement.tests also compares the page with
   a walk through the minutes of generated jobs, from tiny ones to weekly ones that wait past day 7. It
   measures the arcs, reads every row and presses every remedy.
-- Which stretch of time a picture shows, and how its bars are drawn. The drawing, and the list's
-  "Again at", are only read back for chosen jobs.
+- Which stretch of time the other pictures show, and how any bars are drawn. The pictures are read
+  back for small generated jobs. The list's "Again at" and its pictures only are for chosen ones.
 - Which ways of sharing a cut are offered.
-- Reading and writing times, typing, dragging, links, Back, and fitting a phone.
+- Reading and writing times, typing, dragging, names, links, Back, and fitting a phone or the width
+  of a sheet of paper.
 
-The layout for printing isn't tested.
+Where a printed page breaks isn't tested.
 
 ## What the brief left open
 
@@ -85,6 +104,11 @@ The layout for printing isn't tested.
 - No run is cut to less than a minute, so a dial of one minute gets its figure but no cut to try.
 - A job may outlast its own interval. The page warns of it, and counts only collisions between the
   two jobs, one for each pair of runs.
+- A name is cut at 24 characters. A blank one is read as "Job A" or "Job B", and two that differ only
+  in what doesn't show get those letters after them.
+- A link that has lost any of its figures opens the first example, and says so.
+- A figure that can't be read is dropped when its field is left.
+- Changes in a row to one figure are a single step for Back, until the pointer is next pressed.
 
 ## The code
 
