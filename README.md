@@ -17,22 +17,6 @@ tried in Chromium.
     stet test           # runs the tests, some of them in Chromium
     stet release        # writes the site to site/dist
 
-## Questions for the owner
-
-- **Should a first start be allowed past day 7?** A delay that passes it is entered as the run before,
-  which for a weekly job is nearly a week earlier. The jobs stay clear and the remedy's note gives
-  both times, but the field and the link hold only the earlier one.
-- **What should the answer be on a dial of one minute?** In example IV it's "9 minutes shorter", which
-  leaves two runs to share a minute. That's true, but can't be entered, and only § 5 says so. The
-  answer could lead with a new interval instead.
-- **How far off may a suggested interval be?** The nearest is offered however far it is, such as 144
-  minutes for a job that runs every 10, beside a daily one of two hours. There could be a limit.
-- **Should the list and the dial always have the same total?** A run that's longer than the dial passes
-  its minutes more than once, so example IV has 25 in the list and 1 on the dial, and the margin says
-  why. The dial could count each pass.
-- **Should printing give every collision?** It gives the rows on screen, with "1–10 of 12" below them.
-  A whole list can have twenty thousand.
-
 ## The rules that it keeps
 
 1. The dial, the working and the listed collisions always agree.
@@ -41,6 +25,14 @@ tried in Chromium.
 
 The third is part of the definition of a collision, in site/src/rules/job.stet. The proofs go by
 that definition, which compares two runs and knows nothing of dials.
+
+The owner has also decided these:
+
+- A first start stays within days 1 to 7. A delay that passes day 7 is entered as the run before,
+  which is the same slot in the schedule, and the remedy's note gives both times.
+- A suggested interval has no limit on its distance. The operator can judge it.
+- The totals of the list and the dial may differ when a run is longer than the dial, so long as the
+  margin says why. That counts as agreeing.
 
 **Proved,** for any two jobs that the page accepts and all their runs, however late:
 
