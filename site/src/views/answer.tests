@@ -1,0 +1,41 @@
+import test_tabs { css, open_tab }
+import ../reader { all_clear, sentences, verdict }
+
+with test_tabs
+
+const no_cut = "They collide, and neither a start time nor a cut in whole minutes can part them."
+
+test "on a dial of one minute the answer is a new interval, and in a tie the second job's" {
+  tab = open_tab("/")
+  tab.click("The slow drift")
+  expect verdict(tab) == "{no_cut} Run Cleanup every 60 minutes, and no delay is needed."
+  tab.click(css(".answer .try"))
+  expect verdict(tab) == all_clear
+  expect tab.texts(css(".answer .trial span")) == ["Cleanup now repeats every 60 minutes, not 61."]
+  tab.click(css(".answer button", text: "Put it back"))
+  expect tab.value("Cleanup repeats every") == "61 min"
+  expect sentences(tab, 4)[1].contains("They are 9 minutes too long.")
+}
+
+test "the answer takes the interval that changes less, with the delay that it needs" {
+  tab = open_tab("/?a=61,3,0,Export&b=45,3,0,Cleanup")
+  options = tab.texts(css(".intervals span"))
+  expect options[0].starts_with("Run Export every 60 minutes")
+  expect options[1].starts_with("Run Cleanup every 61 minutes")
+  expect verdict(tab) == "{no_cut} Run Export every 60 minutes, and start Cleanup 3 minutes later."
+  tab.click(css(".answer .try"))
+  expect verdict(tab) == all_clear
+  expect tab.texts(css(".answer .trial span")) == [
+    "Export now repeats every 60 minutes, not 61.",
+    "Cleanup now first starts at 00:03, not 00:00.",
+  ]
+}
+
+test "if no interval will do either, the answer and the working say so, and offer nothing" {
+  set_time_limit(2m)
+  tab = open_tab("/?a=10080,10080,0,One&b=10079,10080,10079,Two")
+  expect verdict(tab) == "{no_cut} No new interval for either job alone will do."
+  expect sentences(tab, 5)[0].starts_with("Between them the runs must lose 20,159 minutes.")
+  expect sentences(tab, 5)[1] == "No new interval for either job alone will do."
+  expect tab.count(css(".answer button, #article-5 button")) == 0
+}
