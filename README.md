@@ -22,6 +22,8 @@ tried in Chromium.
 1. The dial, the working and the listed collisions always agree.
 2. A suggested delay stays clear through the entire repeating pattern.
 3. One job ending just as the other starts is no collision.
+4. Whatever change the answer advises can be entered on the page, and after any remedy's button the
+   jobs never collide.
 
 The third is part of the definition of a collision, in site/src/rules/job.stet. The proofs go by
 that definition, which compares two runs and knows nothing of dials.
@@ -57,6 +59,9 @@ The owner has also decided these:
   the shorter in a tie. There's one whenever any interval up to a week would do.
 - A cut or a new interval comes with the smallest delay that the changed jobs then need. After any
   suggested delay, cut or new interval, the jobs never collide.
+- The answer advises the shorter delay if there is one, and otherwise a cut that can be entered. On a
+  dial of one minute, and only there, it advises the new interval that changes its job's by fewer
+  minutes, and in a tie the second job's. It advises nothing only if neither job has one.
 - A job that overruns by the amount given stays clear, even if the other uses all of its own amount
   too. With a minute more on every run, it collides.
 - For any stretch of time, the bars that are worked out for a timeline cover just the minutes when
@@ -93,7 +98,9 @@ Where a printed page breaks isn't tested.
 - Either job may be delayed. The answer gives the shorter wait, and in a tie the second job waits.
 - If a drag or a delay would take a first start outside days 1 to 7, the job's nearest run within
   them becomes its first. So dragging a 90-minute job back from 00:00 gives 01:29.
-- No run is cut to less than a minute, so a dial of one minute gets its figure but no cut to try.
+- No run is cut to less than a minute, so a dial of one minute has no cut to try. § 4 and § 5 still
+  work out how much too long the runs are. If no new interval for either job alone will do, the answer
+  and § 5 say so, and have no button.
 - A job may outlast its own interval. The page warns of it, and counts only collisions between the
   two jobs, one for each pair of runs.
 - A name is cut at 24 characters. A blank one is read as "Job A" or "Job B", and two that differ only

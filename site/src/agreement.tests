@@ -1,7 +1,7 @@
 // Reads the whole page back for generated jobs, and compares it with a walk through their minutes.
 import test_tabs { BrowserTab, css, open_tab }
 import ./reader {
-  all_clear, amounts, band_minutes, band_radius, figures, job_in_fields, listed_rows, open_jobs,
+  all_clear, amounts, band_minutes, band_radius, figures, job_in_fields, listed_rows, neither_helps, open_jobs,
   sentences, verdict,
 }
 import ./rules/everyday { EverydayJobs }
@@ -199,9 +199,12 @@ fn check_option(worded: Str, change: Str, changed: [Job], tried: [Job]) {
 fn check_cuts(tab: BrowserTab, jobs: [Job]) {
   dial = slow_turn(jobs[0], jobs[1])
   excess = jobs[0].length + jobs[1].length - dial
-  expect verdict(tab)
-    == "They collide, and no start time can part them. "
-      + "Together the runs must be {minutes(excess)} shorter."
+  if dial > 1 {
+    expect verdict(tab)
+      == "They collide, and no start time can part them. "
+        + "Together the runs must be {minutes(excess)} shorter."
+  }
+
   expect sentences(tab, 5)[0].starts_with("Between them the runs must lose {minutes(excess)}.")
   expect amounts(tab, 5) == [dial + excess, -excess, dial]
 
@@ -241,6 +244,34 @@ fn check_intervals(tab: BrowserTab, jobs: [Job]) {
     tried = try_remedy(tab, css("#intervals-{number} + button"), jobs)
     check_option(options[number], change, changed, tried)
   }
+
+  is_one_minute = slow_turn(jobs[0], jobs[1]) == 1
+  expect sentences(tab, 5).has(no_interval) == (is_one_minute and expected.is_empty())
+  if is_one_minute { check_advised_interval(tab, jobs, expected) }
+}
+
+const no_interval = "No new interval for either job alone will do."
+
+// Each of the `offered` is a job's position and its new interval.
+fn check_advised_interval(tab: BrowserTab, jobs: [Job], offered: [(Int, Int)]) {
+  least = offered.min_by(((job, next)) => ((next - jobs[job].interval).abs(), -job))
+  (at, interval) = least else {
+    expect verdict(tab) == "{neither_helps} {no_interval}"
+    expect tab.count(css(".answer button")) == 0
+    return
+  }
+
+  var changed: List<Job> = jobs
+  changed[at].interval = interval
+  wait = slow_waits(changed).first() else panic("the change makes no room")
+  delay = if wait.delay == 0 {
+    "no delay is needed"
+  } else {
+    "start {names[wait.job]} {minutes(wait.delay)} later"
+  }
+
+  expect verdict(tab) == "{neither_helps} Run {names[at]} every {minutes(interval)}, and {delay}."
+  expect try_remedy(tab, css(".answer .try"), jobs) == wait.applied_to(changed)
 }
 
 type Ending = clear | delay | delay_past_day_7 | no_room
@@ -322,6 +353,23 @@ test "the page is right at the ends of the week and of the dial" {
 
   // The shortest dial, in a pattern that lasts 61 weeks.
   expect check_page(Job { interval: 61, length: 5, start: 0 }, last_minute) == :no_room
+}
+
+test "the page is right about each answer that a dial of one minute can have" {
+  set_time_limit(3m)
+  (a, b) = each(
+    // Only one job has an interval that will do, and then neither has.
+    (Job { interval: 3, length: 2, start: 0 }, Job { interval: 10, length: 2, start: 1 }),
+    (Job { interval: 10, length: 2, start: 1 }, Job { interval: 3, length: 2, start: 0 }),
+    (Job { interval: 1, length: 1, start: 0 }, Job { interval: 1, length: 1, start: 0 }),
+
+    // The new interval needs a delay that passes day 7.
+    (Job { interval: 20, length: 3, start: 19 }, Job { interval: 21, length: 3, start: week - 1 }),
+
+    // A dial of two minutes keeps its cut, though no interval would do.
+    (Job { interval: 2, length: 2, start: 0 }, Job { interval: 2, length: 1, start: 0 }),
+  )
+  expect check_page(a, b) == :no_room
 }
 
 // The simulated browser can't tell whether the last column shows, and Chromium is slower.

@@ -5,6 +5,7 @@ import ./examples
 import ./link
 import ./problem { Problem }
 import ./quantity { Quantity }
+import ./rules/advice { advise }
 import ./rules/arcs { shared_arcs }
 import ./rules/fold
 import ./rules/pattern { collisions, pattern_of }
@@ -29,6 +30,7 @@ pub live listed_minutes = minutes_in_list(@listed)
 pub live shared = shared_arcs(@jobs.a, @jobs.b)
 pub live shared_minutes = minutes_on_dial(@shared)
 pub live delays = remedies.delays(@jobs)
+pub live advised = advise(@jobs)
 
 pub fn rename(side: Side, name: Str) {
   router.step(link.write(@current.with_name(side, name)), name: "{side.name} name")

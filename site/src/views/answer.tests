@@ -1,14 +1,12 @@
 import test_tabs { css, open_tab }
-import ../reader { all_clear, sentences, verdict }
+import ../reader { all_clear, neither_helps, sentences, verdict }
 
 with test_tabs
-
-const no_cut = "They collide, and neither a start time nor a cut in whole minutes can part them."
 
 test "on a dial of one minute the answer is a new interval, and in a tie the second job's" {
   tab = open_tab("/")
   tab.click("The slow drift")
-  expect verdict(tab) == "{no_cut} Run Cleanup every 60 minutes, and no delay is needed."
+  expect verdict(tab) == "{neither_helps} Run Cleanup every 60 minutes, and no delay is needed."
   tab.click(css(".answer .try"))
   expect verdict(tab) == all_clear
   expect tab.texts(css(".answer .trial span")) == ["Cleanup now repeats every 60 minutes, not 61."]
@@ -22,7 +20,8 @@ test "the answer takes the interval that changes less, with the delay that it ne
   options = tab.texts(css(".intervals span"))
   expect options[0].starts_with("Run Export every 60 minutes")
   expect options[1].starts_with("Run Cleanup every 61 minutes")
-  expect verdict(tab) == "{no_cut} Run Export every 60 minutes, and start Cleanup 3 minutes later."
+  expect verdict(tab)
+    == "{neither_helps} Run Export every 60 minutes, and start Cleanup 3 minutes later."
   tab.click(css(".answer .try"))
   expect verdict(tab) == all_clear
   expect tab.texts(css(".answer .trial span")) == [
@@ -34,7 +33,7 @@ test "the answer takes the interval that changes less, with the delay that it ne
 test "if no interval will do either, the answer and the working say so, and offer nothing" {
   set_time_limit(2m)
   tab = open_tab("/?a=10080,10080,0,One&b=10079,10080,10079,Two")
-  expect verdict(tab) == "{no_cut} No new interval for either job alone will do."
+  expect verdict(tab) == "{neither_helps} No new interval for either job alone will do."
   expect sentences(tab, 5)[0].starts_with("Between them the runs must lose 20,159 minutes.")
   expect sentences(tab, 5)[1] == "No new interval for either job alone will do."
   expect tab.count(css(".answer button, #article-5 button")) == 0

@@ -10,6 +10,8 @@ import ../text/words { minutes, moment }
 import ./print { Article, Name, Term }
 import ./trial { DelayButton, TrialNote }
 
+pub const no_interval = "No new interval for either job alone will do."
+
 pub view Remedying() {
   if desk.is_clear {
     <Leeway/>
@@ -99,6 +101,7 @@ view Shortening() {
       <p>"Or keep the runs, and take the nearest interval whose dial will hold them."</p>
       <Options kind="intervals" remedies={@new_intervals}/>
     }
+    if desk.advised is :nothing { <p>{no_interval}</p> }
     view margin() {
       <Term amount={desk.jobs.a.length + desk.jobs.b.length} note="the runs now"/>
       <Term sign="−" amount={-desk.spare} note="to be cut"/>

@@ -86,10 +86,14 @@ test "each cut and each new interval does what it says" {
     == ["Report now runs for 3 minutes, not 9.", "Report now first starts at 00:27, not 00:20."]
 }
 
+test "an answer that asks for a cut leads to the ways of making it" {
+  tab = open_with(["60", "5", "0:00"], ["62", "5", "0:20"])
+  tab.click("See what can be done")
+  expect tab.is_focused(css("#article-5")) and tab.count(css(".cuts li")) == 1
+}
+
 test "a dial of one minute has no cut to offer" {
   tab = open_with(["60", "5", "0:00"], ["61", "5", "0:20"])
-  tab.click("See what can be done")
-  expect tab.is_focused(css("#article-5"))
   expect sentences(tab, 5)[0].starts_with("Between them the runs must lose 9 minutes. They would")
   expect tab.count(css(".cuts li")) == 0 and tab.count(css(".intervals li")) == 2
 }
