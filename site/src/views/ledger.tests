@@ -1,5 +1,5 @@
 import test_tabs { css, open_tab }
-import ../reader { figures, listed_rows, open_with, sentences }
+import ../reader { figures, listed_rows, open_with, sentences, verdict }
 
 with test_tabs
 
@@ -52,4 +52,26 @@ test "at any size of page, a list can be read to its end and put back to ten row
   expect listed_rows(tab, [1]).map(row => row[0]) == List.filled_by(count, at => "{at + 1}")
   tab.type("Rows per page", "10")
   expect tab.count(css("tbody tr")) <= 10
+}
+
+test "a printed list has every row, and the screen keeps its page" {
+  set_time_limit(2m)
+  tab = open_tab("/?a=1440,120,120,Backup&b=10,2,0,Sync")
+  expect verdict(tab).ends_with("must be 112 minutes shorter.")
+  tab.click("Next page")
+  tab.set_printing(true)
+  times = tab.texts(css("tbody td:nth-child(2)"))
+  expect times.size == 12 and times[0] == "02:00" and times[11] == "03:50"
+  tab.set_printing(false)
+  expect tab.texts(css("tbody td:nth-child(1)")) == ["11", "12"]
+}
+
+test "a printed list stops at 100 rows, and accounts for the rest" {
+  set_time_limit(2m)
+  tab = open_tab("/?a=1440,600,0,Backup&b=5,1,0,Sync")
+  expect tab.texts(css(".left-out")).is_empty()
+  tab.set_printing(true)
+  times = tab.texts(css("tbody td:nth-child(2)"))
+  expect times.size == 100 and times[99] == "08:15"
+  expect tab.texts(css(".left-out")) == ["20 more are left out, with 20 minutes of the list's 120."]
 }
