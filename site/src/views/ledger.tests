@@ -1,5 +1,7 @@
 import test_tabs { css, open_tab }
-import ../reader { figures, listed_rows, open_with, sentences, verdict }
+import ../reader { amounts, figures, listed_rows, open_jobs, open_with, sentences, verdict }
+import ../rules/job { Job, day }
+import ../rules/model { slow_collisions }
 
 with test_tabs
 
@@ -74,4 +76,42 @@ test "a printed list stops at 100 rows, and accounts for the rest" {
   times = tab.texts(css("tbody td:nth-child(2)"))
   expect times.size == 100 and times[99] == "08:15"
   expect tab.texts(css(".left-out")) == ["20 more are left out, with 20 minutes of the list's 120."]
+}
+
+test "the paper accounts for every collision and every minute, whatever the screen shows" {
+  set_time_limit(5m)
+  (count, size) = (each(1, 10, 11, 26, 99, 100, 101, 144), each(10, 25, 100))
+
+  // The first collision and the last are shorter than the rest.
+  a = Job { interval: 10, length: 4, start: 0 }
+  b = Job { interval: day, length: 10 * count - 9, start: 1 }
+  expected = slow_collisions(a, b)
+  expect expected.size == count
+
+  tab = open_jobs(a, b)
+  if count > 10 { tab.type("Rows per page", "{size}") }
+  if count > size { tab.click("Next page") }
+  on_screen = tab.texts(css("#article-6"))
+
+  tab.set_printing(true)
+  printed = expected[..min(count, 100)]
+  var lines: List<Text> = ["No. Begins Lasts The two runs Again at"]
+  for at, (from, to) in printed {
+    lines.push("{at + 1} {words.stamp(from)} {to - from} min {words.stamp(from + day)}")
+  }
+
+  total = amounts(tab, 6)[0]
+  unprinted = total - printed.sum(((from, to)) => to - from)
+  expect (unprinted == 0) == (count <= 100)
+  if count > 100 {
+    verb = if count == 101 { "is" } else { "are" }
+    lines.push(
+      "{count - 100} more {verb} left out, with {unprinted} minutes of the list's {total}."
+    )
+  }
+
+  expect tab.texts(css("#article-6 .plate")) == [lines.join(" ")]
+  expect tab.texts(css("#article-6 button, #article-6 select")).is_empty()
+  tab.set_printing(false)
+  expect tab.texts(css("#article-6")) == on_screen
 }
