@@ -19,7 +19,7 @@ tried in Chromium.
 
 ## The rules that it keeps
 
-1. The dial, the working and the listed collisions always agree.
+1. The dial, the working and the listed collisions always agree, on paper as on screen.
 2. A suggested delay stays clear through the entire repeating pattern.
 3. One job ending just as the other starts is no collision.
 4. Whatever change the answer advises can be entered on the page, and after any remedy's button the
@@ -83,6 +83,7 @@ types, and are checked at run time wherever they aren't proved.
   measures the arcs, reads every row and presses every remedy.
 - Which stretch of time the other pictures show, and how any bars are drawn. The pictures are read
   back for small generated jobs. The list's "Again at" and its pictures only are for chosen ones.
+- Which rows are printed, and what the paper says of the rest.
 - Which ways of sharing a cut are offered.
 - Reading and writing times, typing, dragging, names, links, Back, and fitting a phone or the width
   of a sheet of paper.
@@ -103,6 +104,8 @@ Where a printed page breaks isn't tested.
   and § 5 say so, and have no button.
 - A job may outlast its own interval. The page warns of it, and counts only collisions between the
   two jobs, one for each pair of runs.
+- A printed list starts at its first row, whatever the screen shows, and has no paging controls. After
+  100 rows it says how many collisions are left out, and their minutes, so that it still adds up.
 - A name is cut at 24 characters. A blank one is read as "Job A" or "Job B", and two that differ only
   in what doesn't show get those letters after them.
 - A link that has lost any of its figures opens the first example, and says so.

@@ -166,6 +166,7 @@ h2 { margin: 0 0 0.4rem; font-size: 1.2rem; font-variant: small-caps; letter-spa
 .ledger :is(div, table, th, td) { background: none; color: var(--ink); font-size: 1rem }
 .ledger th { border-bottom: 1px solid var(--ink); font-variant: small-caps }
 .ledger td { padding-block: 0.3rem; font-variant-numeric: lining-nums tabular-nums }
+.left-out { padding-top: 0.5rem; font-style: italic; break-before: avoid }
 
 .notice { padding: 0.25rem 0.75rem; border: 1px solid; color: var(--red) }
 .colophon { padding-top: 1rem; border-top: 4px double var(--ink) }
@@ -194,9 +195,14 @@ h2 { margin: 0 0 0.4rem; font-size: 1.2rem; font-variant: small-caps; letter-spa
   .title p, .title nav { font-size: 0.92rem; column-gap: 0.75rem }
 }
 
+@media screen {
+  .paper-only { display: none }
+}
+
 @media print {
   html, body, .book { background: none; box-shadow: none }
   .book { display: block; padding: 0 0.75rem } /* The table reaches a little past its column. */
   .article, .dial { break-inside: avoid }
-  .try, .trial button { display: none }
+  .ledger td { white-space: nowrap }
+  .try, .trial button, .screen-only { display: none }
 }

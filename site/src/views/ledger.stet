@@ -3,11 +3,13 @@ import fields
 import extra/data_table { Query }
 import ../desk
 import ../rules/pattern { Collision }
+import ../rules/tally { minutes_in_list }
 import ../text/words
 import ./print { Article, Term }
 import ./timelines { Meeting }
 
 const smallest_page = 10
+const max_printed = 100
 
 data Entry { number: Int, collision: Collision }
 Entry is fields.Fields
@@ -52,10 +54,41 @@ view Ledger() {
     @wanted_page = 1
   }
 
-  // A pattern can have twenty thousand collisions, so the table is given one page at a time.
   live page = max(1, min(@wanted_page, desk.listed.size.ceil_div(@page_size)))
-  live skipped = (@page - 1) * @page_size
-  live entries = List.filled_by(min(@page_size, desk.listed.size - @skipped), at => {
+  live is_paged = desk.listed.size > smallest_page
+
+  <div class.screen-only={@is_paged}>
+    <LedgerPage
+      page={@page}
+      page_size={@page_size}
+      has_controls={@is_paged}
+      on.turn={(@wanted_page, @page_size) = (value.page, value.page_size)}
+    />
+  </div>
+  if @is_paged { <PrintedLedger/> }
+}
+
+// Nobody can turn to the next rows on paper, so it gets a table of its own. That's always drawn, so
+// that it's ready however the browser is asked to print.
+view PrintedLedger() {
+  left_out = desk.listed.size - max_printed
+
+  <div class="paper-only">
+    <LedgerPage page={1} page_size={max_printed} has_controls={false}/>
+    if left_out > 0 {
+      minutes = desk.listed_minutes - minutes_in_list(desk.listed[..max_printed])
+      <p class="left-out">
+        "{left_out.with_commas()} more {if left_out == 1 { "is" } else { "are" }} left out, "
+        "with {words.minutes(minutes)} of the list's {desk.listed_minutes.with_commas()}."
+      </p>
+    }
+  </div>
+}
+
+// A pattern can have twenty thousand collisions, so the table is given one page at a time.
+view LedgerPage(page: Int, page_size: Int, has_controls: Bool, on.turn: Query) {
+  live skipped = (page - 1) * page_size
+  live entries = List.filled_by(min(page_size, desk.listed.size - @skipped), at => {
     Entry { number: @skipped + at + 1, collision: desk.listed[@skipped + at] }
   })
 
@@ -67,9 +100,9 @@ view Ledger() {
     @entries,
     entry => "{entry.number}",
     @columns,
-    Query { page: @page, page_size: @page_size },
+    Query { page, page_size },
     server_total: desk.listed.size,
-    on.query: (@wanted_page, @page_size) = (value.page, value.page_size),
+    on.query: on.turn(value),
   )
 
   <div class="ledger">
@@ -84,6 +117,6 @@ view Ledger() {
         }
       }
     </data_table.Table>
-    if desk.listed.size > smallest_page { <data_table.Footer table={@table}/> }
+    if has_controls { <data_table.Footer table={@table}/> }
   </div>
 }

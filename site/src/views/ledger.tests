@@ -24,20 +24,20 @@ test "jobs that are clear have no list" {
 
 test "a long list has pages, and one that shrinks isn't left on an empty page" {
   tab = open_with(["10", "1", "0:00"], ["1 day", "2h", "1:00"])
-  expect tab.count(css("tbody tr")) == 10
+  expect tab.texts(css("tbody tr")).size == 10
   tab.click("Next page")
   expect tab.texts(css("tbody tr"))
     == ["11 02:40 1 min day 2, 02:40", "12 02:50 1 min day 2, 02:50"]
   tab.type("Report runs for", "5")
   expect tab.texts(css("tbody tr")) == ["1 01:00 1 min day 2, 01:00"]
   tab.type("Report runs for", "2h")
-  expect tab.count(css("tbody tr")) == 10
+  expect tab.texts(css("tbody tr")).size == 10
 }
 
 test "a page can hold more rows" {
   tab = open_with(["10", "1", "0:00"], ["1 day", "2h", "1:00"])
   tab.type("Rows per page", "25")
-  expect tab.count(css("tbody tr")) == 12
+  expect tab.texts(css("tbody tr")).size == 12
 }
 
 test "choosing more rows doesn't take the choice away" {
@@ -53,7 +53,7 @@ test "at any size of page, a list can be read to its end and put back to ten row
   tab.type("Rows per page", "{size}")
   expect listed_rows(tab, [1]).map(row => row[0]) == List.filled_by(count, at => "{at + 1}")
   tab.type("Rows per page", "10")
-  expect tab.count(css("tbody tr")) <= 10
+  expect tab.texts(css("tbody tr")).size <= 10
 }
 
 test "a printed list has every row, and the screen keeps its page" {
@@ -101,8 +101,8 @@ test "the paper accounts for every collision and every minute, whatever the scre
   }
 
   total = amounts(tab, 6)[0]
-  unprinted = total - printed.sum(((from, to)) => to - from)
-  expect (unprinted == 0) == (count <= 100)
+  unprinted = expected[printed.size..].sum(((from, to)) => to - from)
+  expect printed.sum(((from, to)) => to - from) + unprinted == total
   if count > 100 {
     verb = if count == 101 { "is" } else { "are" }
     lines.push(
