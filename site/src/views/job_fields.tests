@@ -1,4 +1,6 @@
 import test_tabs { open_tab }
+import ../reader { job_in_fields, open_jobs }
+import ../rules/job { Job }
 
 with test_tabs
 
@@ -14,4 +16,21 @@ test "from between two stops, an arrow key skips neither" {
   tab.type(field, typed)
   tab.press_in("{field}, slider", key)
   expect tab.value(field) == expected
+}
+
+test "each arrow key goes to the nearest stop in its direction, if there is one" (
+  entered: Job,
+  which: Quantity,
+) {
+  set_time_limit(5m)
+  amount = which.of_job(entered)
+  lower = which.stops().filter(stop => stop < amount).max() else amount
+  higher = which.stops().filter(stop => stop > amount).min() else amount
+  tab = open_jobs(entered, Job { interval: entered.interval, length: 1, start: 0 })
+  for key in ["left", "down", "shift+left", "right", "up"] {
+    tab.press_in("One {which.label}, slider", key)
+    expected = if key is "right" | "up" { higher } else { lower }
+    expect job_in_fields(tab, "One") == which.set_in(entered, expected)
+    if expected != amount { tab.back() }
+  }
 }
