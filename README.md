@@ -95,6 +95,7 @@ Where a printed page breaks isn't tested.
 - Time is in whole minutes from the midnight that begins day 1, with no time zones or summer time.
   An interval or a run is from a minute to a week, and a first start is on days 1 to 7. The sliders
   stop at round numbers, and the one for a run ends at a day. Anything else can be typed.
+- An arrow key takes a slider to the nearest stop in its direction. If there's none, the figure stays.
 - A job doesn't run before its first start, so nothing collides until both have begun.
 - Either job may be delayed. The answer gives the shorter wait, and in a tie the second job waits.
 - If a drag or a delay would take a first start outside days 1 to 7, the job's nearest run within

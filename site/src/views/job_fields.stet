@@ -49,6 +49,14 @@ view AmountField(side: Side, which: Quantity) {
     desk.set_amount(side, which, before)
   }
 
+  // Between two stops the thumb already rests on the lower, so the browser would step past it.
+  fn step_down(event: KeyEvent) {
+    stop = which.stops()[which.stop_for(@amount)]
+    if stop == @amount { return }
+    event.prevent_default()
+    desk.set_amount(side, which, stop)
+  }
+
   <div class="amount">
     <label>
       {which.label}
@@ -73,6 +81,7 @@ view AmountField(side: Side, which: Quantity) {
       max={which.stops().size - 1}
       value={which.stop_for(@amount)}
       on.input={desk.set_amount(side, which, which.stops()[value])}
+      on.keydown={if event.key is "ArrowLeft" | "ArrowDown" { step_down(event) }}
     />
     if @is_unreadable {
       <p class="hint" role="status">

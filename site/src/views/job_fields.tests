@@ -10,6 +10,7 @@ test "from between two stops, an arrow key skips neither" {
     ("Cleanup repeats every", "61", "right", "65 min"),
     ("Cleanup runs for", "2000", "right", "1d 9h 20m"),
     ("Cleanup runs for", "2000", "left", "1 d"),
+    ("Cleanup first starts", "1:01", "down", "01:00"),
   )
   tab = open_tab("/")
   tab.click("The slow drift")
@@ -18,19 +19,20 @@ test "from between two stops, an arrow key skips neither" {
   expect tab.value(field) == expected
 }
 
+type Arrow = left | down | right | up
+
 test "each arrow key goes to the nearest stop in its direction, if there is one" (
   entered: Job,
   which: Quantity,
+  arrow: Arrow,
+  has_shift: Bool,
 ) {
   set_time_limit(5m)
   amount = which.of_job(entered)
   lower = which.stops().filter(stop => stop < amount).max() else amount
   higher = which.stops().filter(stop => stop > amount).min() else amount
   tab = open_jobs(entered, Job { interval: entered.interval, length: 1, start: 0 })
-  for key in ["left", "down", "shift+left", "right", "up"] {
-    tab.press_in("One {which.label}, slider", key)
-    expected = if key is "right" | "up" { higher } else { lower }
-    expect job_in_fields(tab, "One") == which.set_in(entered, expected)
-    if expected != amount { tab.back() }
-  }
+  tab.press_in("One {which.label}, slider", "{if has_shift { "shift+" } else { "" }}{arrow.name}")
+  expected = if arrow is :right | :up { higher } else { lower }
+  expect job_in_fields(tab, "One") == which.set_in(entered, expected)
 }
