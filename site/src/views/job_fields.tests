@@ -1,4 +1,4 @@
-import test_tabs { open_tab }
+import test_tabs { css, open_tab }
 import ../reader { job_in_fields, open_jobs }
 import ../rules/job { Job }
 
@@ -35,4 +35,14 @@ test "each arrow key goes to the nearest stop in its direction, if there is one"
   tab.press_in("One {which.label}, slider", "{if has_shift { "shift+" } else { "" }}{arrow.name}")
   expected = if arrow is :right | :up { higher } else { lower }
   expect job_in_fields(tab, "One") == which.set_in(entered, expected)
+}
+
+test "a comma may set off thousands, and nothing else" {
+  (typed, kept) =
+    each(("1,440", "1 d"), ("1,44", "90 min"), ("1,5", "90 min"), ("10,081", "90 min"))
+  tab = open_tab("/")
+  tab.type("Backup repeats every", typed)
+  expect tab.is_visible(css(".hint")) == (kept == "90 min")
+  tab.press("tab")
+  expect tab.value("Backup repeats every") == kept
 }
