@@ -13,7 +13,15 @@ test "a span that's empty, unclear or out of range is refused" {
     "0",
     "-5",
     "1.5h",
-    "1,440",
+    "1,44",
+    "1,5",
+    "1,5h",
+    "0,090",
+    "1,,440",
+    "1, 440",
+    "1h,30",
+    "1,000h",
+    "10,081",
     "1 440",
     "1d 2",
     "5m 1h",
@@ -37,7 +45,16 @@ test "a start that's unclear or outside the first week is refused" {
 test "what the page writes reads back" (length: Minutes, start: Start) {
   expect read_span(words.short_span(length)) == length
   expect read_span(words.span(length)) == length
+  expect read_span(words.minutes(length)) == length and read_span(length.with_commas()) == length
   expect read_start(words.stamp(start)) == start
+}
+
+test "a comma is read only between the thousands and the hundreds" (length: Minutes) {
+  plain = "{length}"
+  for at in 0..=plain.size {
+    is_in_place = length >= 1000 and at == plain.size - 3
+    expect read_span("{plain[..at]},{plain[at..]}") == if is_in_place { some(length) } else { none }
+  }
 }
 
 test "no text makes a reader panic" (typed: Text) {
