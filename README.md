@@ -110,6 +110,7 @@ Where a printed page breaks isn't tested.
 - A name is cut at 24 characters. A blank one is read as "Job A" or "Job B", and two that differ only
   in what doesn't show get those letters after them.
 - A link that has lost any of its figures opens the first example, and says so.
+- A comma in an interval or a run may only set off thousands, so `1,440` is read and `1,5` isn't.
 - A figure that can't be read is dropped when its field is left.
 - Changes in a row to one figure are a single step for Back, until the pointer is next pressed.
 

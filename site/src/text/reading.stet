@@ -10,11 +10,14 @@ const units = [
   ("weeks", week),
 ]
 
-const digits = ascii_set("0123456789")
+const number_marks = ascii_set("0123456789,")
 
 // Nothing on the page is longer than a week, so no sum of these numbers can overflow.
 fn read_number(text: Str) -> Int? {
-  number = try text.trim().parse_digits(10)
+  number = try text.trim().replace(",", "").parse_digits(10)
+
+  // A comma may only set off thousands, since "1,5" could mean one and a half.
+  if text.has(',') and text.trim() != number.with_commas() { return none }
   if number <= week { number } else { none }
 }
 
@@ -23,14 +26,14 @@ fn read_unit(word: Str) -> Int? {
   units.first_where(unit => unit.0.starts_with(word)).map(unit => unit.1)
 }
 
-// Reads "90", "90 min", "1h30" or "2 days 3 hours". The larger units come first.
+// Reads "90", "1,440 min", "1h30" or "2 days 3 hours". The larger units come first.
 pub fn read_span(typed: Str) -> Minutes? {
   text = typed.trim().lower_ascii()
   var rest: Str = text, total = 0, last_unit: Int? = none
   while not rest.is_empty() {
-    after_number = rest[rest.bytes.skip(0, digits)..]
+    after_number = rest[rest.bytes.skip(0, number_marks)..]
     number = try read_number(rest[..rest.size - after_number.size])
-    word_size = after_number.bytes.find_in(digits) else after_number.size
+    word_size = after_number.bytes.find_in(number_marks) else after_number.size
     word = after_number[..word_size].trim()
     rest = after_number[word_size..]
 
