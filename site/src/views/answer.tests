@@ -38,3 +38,8 @@ test "if no interval will do either, the answer and the working say so, and offe
   expect sentences(tab, 5)[1] == "No new interval for either job alone will do."
   expect tab.count(css(".answer button, #article-5 button")) == 0
 }
+
+test "a pattern of one day comes every day" {
+  tab = open_tab("/?a=1440,120,120,Backup&b=10,2,0,Sync")
+  expect tab.texts(css(".answer p"))[1].ends_with("They meet 12 times in every day.")
+}
