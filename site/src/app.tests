@@ -108,3 +108,11 @@ test "every kind of answer fits the paper, whichever way it's turned" {
     expect not tab.overflows_horizontally(css("html"))
   }
 }
+
+test "no sentence counts a single minute, hour or day after the word every" {
+  set_time_limit(120s)
+  tab = open_tab("/?a={each(1, 20, 60, 1440)},1,0,One&b={each(1, 60, 1440)},1,0,Two")
+  said = tab.texts(css(".answer, .prose, .margin, figcaption"))
+  expect said.any(text => text.contains("every "))
+  expect said.filter(text => text.contains("every 1 ") or text.contains("every 1.")) == []
+}
