@@ -10,7 +10,7 @@ import ./rules/model {
   SmallJobs, running_minutes, shared_minutes, slow_collisions, slow_delay, slow_leeway,
   slow_pattern, slow_turn,
 }
-import ./text/words { minutes, moment, stamp }
+import ./text/words { minutes, moment, period, stamp }
 
 with test_tabs
 
@@ -35,7 +35,7 @@ fn check_dial(tab: BrowserTab, a: Job, b: Job) {
 
 fn check_working(tab: BrowserTab, a: Job, b: Job) {
   (whole, dial) = (slow_pattern(a, b), slow_turn(a, b))
-  expect sentences(tab, 1)[1] == "So the whole pattern repeats every {words.span(whole)}."
+  expect sentences(tab, 1)[1] == "So the whole pattern repeats every {period(words.span(whole))}."
   expect sentences(tab, 2)[0].contains("divides both intervals is {minutes(dial)}.")
 
   placing = sentences(tab, 3)
@@ -58,7 +58,7 @@ fn check_working(tab: BrowserTab, a: Job, b: Job) {
 fn check_list(tab: BrowserTab, a: Job, b: Job) {
   (expected, whole) = (slow_collisions(a, b), words.span(slow_pattern(a, b)))
   summary = if expected.first() is some((from, _)) {
-    "The first collision is at {moment(from)}. They meet {words.times(expected.size)} in every {whole}."
+    "The first collision is at {moment(from)}. They meet {words.times(expected.size)} in every {period(whole)}."
   } else {
     "The whole pattern lasts {whole}, and is clear throughout."
   }

@@ -28,6 +28,14 @@ pub fn span(total: Int) -> Text {
   parts.map(((count, noun)) => counted(count, noun)).join(" ")
 }
 
+// What follows "every", where a single unit needs no number.
+pub table period(length: Str) -> Str {
+  "1 minute" => "minute"
+  "1 hour"   => "hour"
+  "1 day"    => "day"
+  else       => length
+}
+
 // As in "1 d 30 min", which fits in a field.
 pub fn short_span(total: Int) -> Text {
   if total <= 2 * hour { return "{total} min" }

@@ -7,6 +7,8 @@ expect span(90) == "90 minutes"
 expect span(278) == "4 hours 38 minutes"
 expect span(1441) == "1 day 1 minute"
 expect span(101_596_320) == "70,553 days"
+expect [1, 60, 1440].map(total => "{period(span(total))}") == ["minute", "hour", "day"]
+expect period(span(21)) == "21 minutes" and period(span(1800)) == "1 day 6 hours"
 expect short_span(120) == "120 min"
 expect short_span(10_079) == "6d 23h 59m"
 expect stamp(1439) == "23:59"

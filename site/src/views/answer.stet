@@ -14,7 +14,7 @@ pub view Answer() {
       <p class="verdict"><Verdict/></p>
       <p>
         "The first collision is at {words.moment(first.from)}. "
-        "They meet {words.times(desk.listed.size)} in every {words.span(desk.whole.length)}."
+        "They meet {words.times(desk.listed.size)} in every {words.period(words.span(desk.whole.length))}."
       </p>
       <NextStep/>
     } else {

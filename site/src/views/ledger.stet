@@ -24,7 +24,7 @@ pub view Listing() {
       <p>
         "Go through the whole pattern, run by run. It has "
         <strong>{words.counted(count, "collision")}</strong> ". "
-        "{if count == 1 { "It" } else { "Each" }} comes again every {words.span(desk.whole.length)}."
+        "{if count == 1 { "It" } else { "Each" }} comes again every {words.period(words.span(desk.whole.length))}."
       </p>
     }
     view margin() {

@@ -4,7 +4,7 @@ import ../rules/arcs { arc_of }
 import ../rules/fold { gap }
 import ../rules/job { day }
 import ../rules/schedule { Side }
-import ../text/words { minutes, times }
+import ../text/words { minutes, period, times }
 import ./print { Article, Division, Name, Term }
 import ./timelines { Overview, Strips }
 
@@ -15,13 +15,14 @@ pub view Repeating() {
 
   <Article number={1} title="How often the pattern repeats">
     <p>
-      <Name side={:a}/> " starts every {minutes(a.interval)}, and "
-      <Name side={:b}/> " every {b.interval.with_commas()}. "
+      <Name side={:a}/> " starts every {period(minutes(a.interval))}, and "
+      <Name side={:b}/>
+      " every {if b.interval == 1 { "minute" } else { b.interval.with_commas() }}. "
       "The least number that both divide is {whole.length.with_commas()}. "
       "In that many minutes the one runs {times(whole.a_runs)}, and the other {times(whole.b_runs)}."
     </p>
     <p>
-      "So the whole pattern repeats every " <strong>{words.span(whole.length)}</strong> "."
+      "So the whole pattern repeats every " <strong>{period(words.span(whole.length))}</strong> "."
       if whole.length >= 2 * year { " That is about {(whole.length + year / 2) / year} years." }
     </p>
     view margin() {

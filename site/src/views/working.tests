@@ -62,3 +62,9 @@ test "arcs touch at either end, and lie apart in between" with test_tabs {
     expect sentences(tab, 3)[2].starts_with("The arcs {state}.")
   }
 }
+
+test "jobs that start every minute are said to" with test_tabs {
+  tab = open_with(["1", "1", "0:00"], ["1", "1", "0:00"])
+  expect sentences(tab, 1)[0].starts_with("Backup starts every minute, and Report every minute.")
+  expect sentences(tab, 6)[0].ends_with("It comes again every minute.")
+}
