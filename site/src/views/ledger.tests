@@ -115,3 +115,11 @@ test "the paper accounts for every collision and every minute, whatever the scre
   tab.set_printing(false)
   expect tab.texts(css("#article-6")) == on_screen
 }
+
+test "a total of nine digits stands clear of its note" {
+  set_time_limit(2m)
+  tab = open_tab("/?a=10080,10080,0,One&b=10079,10080,10079,Two")
+  tab.resize(each(1400, 360), 800)
+  expect figures(tab, 6)[0] == "101,606,400 minutes in the list"
+  expect not tab.overflows_horizontally(css("#article-6 .figure"))
+}
