@@ -116,3 +116,25 @@ test "no sentence counts a single minute, hour or day after the word every" {
   expect said.any(text => text.contains("every "))
   expect said.filter(text => text.contains("every 1 ") or text.contains("every 1.")) == []
 }
+
+test "every figure in a margin is clear of its note, and in line with the rest of its sum" {
+  set_time_limit(120s)
+  (a, b) = each(
+    ("10080,10079,0", "10080,1,10079"),
+    ("10080,10079,10001", "10080,1,10079"),
+    ("1440,1440,0", "1439,1440,0"),
+    ("10080,10080,0", "10079,10080,10079"),
+  )
+  tab = open_tab("/?a={a},{"W".repeat(24)}&b={b},{"M".repeat(24)}")
+  for width in [320, 700, 1400] {
+    tab.resize(width, 800)
+    expect not tab.overflows_horizontally(css(".margin, .figure"))
+    for article in 4..=6 {
+      figures = tab.bounding_boxes(css("#article-{article} .figure"))
+      notes = tab.bounding_boxes(css("#article-{article} .term i"))
+      edge = figures[0].x + figures[0].width
+      expect figures.all(box => (box.x + box.width - edge).abs() < 0.5)
+      expect notes.all(box => box.x > edge + 4.0)
+    }
+  }
+}
