@@ -113,7 +113,12 @@ h2 { margin: 0 0 0.4rem; font-size: 1.2rem; font-variant: small-caps; letter-spa
 .article h2, .plate { grid-column: 1 / -1 }
 .article-number, .caution { color: var(--red) }
 
+/* A margin's figures share one column, which widens for the longest of them. */
 .margin {
+  display: grid;
+  grid-template-columns: minmax(4.2rem, max-content) minmax(0, 1fr);
+  align-content: start;
+  column-gap: 0.6rem;
   padding-left: 1rem;
   border-left: 3px double #c58a78;
   font-size: 1rem;
@@ -121,8 +126,9 @@ h2 { margin: 0 0 0.4rem; font-size: 1.2rem; font-variant: small-caps; letter-spa
 }
 
 .margin i { color: var(--faded); font-size: 0.92rem; line-height: 1.3; overflow-wrap: anywhere }
-.margin > i { display: block; margin-top: 0.3rem }
-.term { display: grid; grid-template-columns: 4.2rem minmax(0, 1fr); align-items: baseline; gap: 0.6rem }
+.margin > i { margin-top: 0.3rem }
+.margin > *, .term { grid-column: 1 / -1 }
+.sum, .term { display: grid; grid-template-columns: subgrid; align-items: baseline }
 .figure { text-align: right; white-space: nowrap }
 .is-total .figure { border-top: 1px solid var(--ink); font-weight: 700 }
 .sum + .sum { margin-top: 0.5rem }
