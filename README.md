@@ -24,6 +24,7 @@ tried in Chromium.
 3. One job ending just as the other starts is no collision.
 4. Whatever change the answer advises can be entered on the page, and after any remedy's button the
    jobs never collide.
+5. When the jobs collide, the pictures in § 1 and § 2 each show the beginning of the first collision.
 
 The third is part of the definition of a collision, in site/src/rules/job.stet. The proofs go by
 that definition, which compares two runs and knows nothing of dials.
@@ -82,7 +83,8 @@ types, and are checked at run time wherever they aren't proved.
   a walk through the minutes of generated jobs, from tiny ones to weekly ones that wait past day 7. It
   measures the arcs, reads every row and presses every remedy.
 - Which stretch of time the other pictures show, and how any bars are drawn. The pictures are read
-  back for small generated jobs. The list's "Again at" and its pictures only are for chosen ones.
+  back for small generated jobs, and the first collision is looked for in both when it's weeks away.
+  The list's "Again at" and its pictures are only read back for chosen jobs.
 - Which rows are printed, and what the paper says of the rest.
 - Which ways of sharing a cut are offered.
 - Reading and writing times, typing, dragging, names, links, Back, and fitting a phone or the width

@@ -1,7 +1,9 @@
 import test_tabs { BrowserTab, css, open_tab }
 import ../reader { open_jobs, open_with }
-import ../rules/job { Job }
-import ../rules/model { SmallJobs, is_running, slow_pattern, slow_turn }
+import ../rules/job { Job, day, hour }
+import ../rules/model {
+  Early, Few, SmallJobs, is_running, slow_collisions, slow_pattern, slow_turn,
+}
 import ../text/reading { read_start }
 
 with test_tabs
@@ -73,7 +75,14 @@ fn check_picture(tab: BrowserTab, picture: Str, window: Span, a: Job, b: Job) ->
 }
 
 fn labels(tab: BrowserTab, selector: Str) -> List<Int> {
-  tab.texts(css(selector)).map(label => Int(read_start(label) else panic("not a time")))
+  tab.texts(css(selector)).map(label => read_label(label) else panic("not a time"))
+}
+
+// Unlike a first start, a label may be past day 7.
+fn read_label(label: Str) -> Int? {
+  rest = label.strip_prefix("day ") else return Int(try read_start(label))
+  (number, clock) = rest.cut(' ')
+  (try number.replace(",", "").to_int() - 1) * day + try read_start(try clock)
 }
 
 test "the pictures show what their labels say, and a pattern's strips make the stack" (
@@ -104,4 +113,42 @@ test "the pictures show what their labels say, and a pattern's strips make the s
     expect on_strips.all(minute => stacked.has(minute))
     expect is_partial or stacked.all(minute => on_strips.has(minute))
   }
+}
+
+fn is_red(tab: BrowserTab, picture: Str, window: Span, time: Int) -> Bool {
+  drawn(tab, picture, :both, window.length()).has(time - window.from)
+}
+
+fn check_red_in_both(tab: BrowserTab, dial: Int, time: Int) {
+  ends = labels(tab, ".ends span")
+  expect is_red(tab, ".overview", Span { from: ends[0], to: ends[1] }, time)
+
+  starts = labels(tab, ".strip:not(.stacked)")
+  strip = Span { from: time - time % dial, to: time - time % dial + dial }
+  expect starts.find(strip.from) is some(at)
+    and is_red(tab, ".strip:nth-of-type({at + 1})", strip, time)
+}
+
+test "both pictures show a first collision that's weeks away" {
+  tab = open_with(["200", "5", "0:00"], ["201", "5", "0:20"])
+  expect tab.has_text(css(".answer"), "The first collision is at 14:00 on day 25.")
+  check_red_in_both(tab, 1, 24 * day + 14 * hour)
+}
+
+type Turns = Int where 1 <= it <= 250
+
+// Intervals that differ by one turn of the dial drift together slowly, in a pattern too long to
+// draw.
+test "both pictures show where the first collision begins, however late that is" (
+  dial: Few,
+  turns: Turns,
+  length: Few,
+  start: Early,
+  is_swapped: Bool,
+) {
+  set_time_limit(5m)
+  fast = Job { interval: dial * turns, length, start: 0 }
+  slow = Job { interval: dial * (turns + 1), length: dial, start }
+  (a, b) = if is_swapped { (slow, fast) } else { (fast, slow) }
+  check_red_in_both(open_jobs(a, b), dial, slow_collisions(a, b)[0].0)
 }
