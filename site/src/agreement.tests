@@ -1,8 +1,8 @@
 // Reads the whole page back for generated jobs, and compares it with a walk through their minutes.
 import test_tabs { BrowserTab, css, open_tab }
 import ./reader {
-  all_clear, amounts, band_minutes, band_radius, figures, job_in_fields, listed_rows, neither_helps, open_jobs,
-  sentences, verdict,
+  all_clear, amounts, band_minutes, band_radius, figures, job_in_fields, listed_rows, neither_helps,
+  open_jobs, sentences, verdict,
 }
 import ./rules/everyday { EverydayJobs }
 import ./rules/job { Job, day, hour, week }

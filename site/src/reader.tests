@@ -30,7 +30,9 @@ pub fn verdict(tab: BrowserTab) -> Text { tab.texts(css(".verdict")).join("") }
 
 pub const all_clear = "They never collide. Leave both start times just as they are."
 pub const first_verdict = "They collide. Start Report 6 minutes later, and they never will."
-pub const neither_helps = "They collide, and neither a start time nor a cut in whole minutes can part them."
+
+pub const neither_helps =
+  "They collide, and neither a start time nor a cut in whole minutes can part them."
 
 pub fn sentences(tab: BrowserTab, article: Int) -> List<Text> {
   tab.texts(css("#article-{article} .prose > p"))
