@@ -69,7 +69,10 @@ The owner has also decided these:
   that job runs, and the red ones when both do.
 - If § 2 has strips enough for a whole pattern, then whatever the jobs do once both have begun is on
   one of them, at the same minute of the dial.
-- Working out the list, the shared arcs, the remedies and the overruns always ends, without a panic.
+- Given the minute when the first collision begins, the stretch that's chosen for § 1 holds it, and so
+  does one of the strips for § 2. Both jobs run in that minute.
+- Working out the list, the shared arcs, the remedies, the advice and the overruns always ends, without
+  a panic.
 
 The proofs stop at what the functions in site/src/rules return. That a view calls them with the right
 jobs, and shows what it gets, is only tested. Moving an arc, adding up the minutes and working out a
@@ -82,7 +85,7 @@ types, and are checked at run time wherever they aren't proved.
   tests compare them with answers worked by hand. site/src/agreement.tests also compares the page with
   a walk through the minutes of generated jobs, from tiny ones to weekly ones that wait past day 7. It
   measures the arcs, reads every row and presses every remedy.
-- Which stretch of time the other pictures show, and how any bars are drawn. The pictures are read
+- Which minute the other pictures are given, and how any bars are drawn. The pictures are read
   back for small generated jobs, and the first collision is looked for in both when it's weeks away.
   The list's "Again at" and its pictures are only read back for chosen jobs.
 - Which rows are printed, and what the paper says of the rest.

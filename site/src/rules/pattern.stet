@@ -121,6 +121,25 @@ pub proof fn lag_is_listed(a: Job, b: Job, laps: Int) {
   }
 }
 
+// If the first collision began a pattern or more after both jobs had, there would be an earlier
+// one.
+pub proof fn first_comes_within_a_pattern(a: Job, b: Job, first: Collision) {
+  require collisions(a, b).first() == first
+  claim 0 <= first.from - max(a.start, b.start) < pattern_of(a, b).length
+
+  pattern = pattern_of(a, b)
+  time = first.from - pattern.length
+  prove belongs(a, b, pattern, first)
+  if time >= max(a.start, b.start) {
+    runs = Runs { i: (time - a.start) / a.interval, j: (time - b.start) / b.interval }
+    prove begins(a, runs.i) <= time and begins(b, runs.j) <= time
+    prove runs.i >= first.a_run - pattern.a_runs and runs.j >= first.b_run - pattern.b_runs
+    prove time < ends(a, runs.i) and time < ends(b, runs.j)
+    prove is_listed(collisions(a, b), first_time(a, b, pattern, runs))
+    prove every entry in collisions(a, b) { first.from <= entry.from }
+  }
+}
+
 fn new_collisions(a: Job, b: Job, pattern: Pattern) -> List<Collision> {
   claim every entry in result { belongs(a, b, pattern, entry) }
   claim has_each_pair_once(result)
@@ -176,6 +195,7 @@ spec fn first_time(a: Job, b: Job, pattern: Pattern, runs: Runs) -> Runs {
   require collide(a, b, runs, 0)
   decreases runs.i
   claim is_new_collision(a, b, pattern, result)
+  claim begins(a, result.i) <= begins(a, runs.i)
   claim begins(b, result.j) - begins(a, result.i) == begins(b, runs.j) - begins(a, runs.i)
 
   if runs.i < pattern.a_runs or runs.j < pattern.b_runs { return runs }

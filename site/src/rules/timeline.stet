@@ -2,7 +2,7 @@
 import ./fold { turn }
 import ./fold_lemmas { turns_in }
 import ./job { Job, begins, ends }
-import ./pattern { pattern_of }
+import ./pattern { Collision, collisions, first_comes_within_a_pattern, pattern_of }
 
 const max_runs_pictured = 80
 const max_strips = 14
@@ -70,9 +70,16 @@ pub fn both_busy(a: Job, b: Job, window: Span) -> List<Span> {
   busy(a, window).flat_map(span => busy(b, span))
 }
 
+// Whether `time` is in the first whole pattern after both jobs have begun.
+spec fn is_in_first_pattern(a: Job, b: Job, time: Int) -> Bool {
+  0 <= time - max(a.start, b.start) < pattern_of(a, b).length
+}
+
 // A whole pattern from the later first start, with a little before it. If that has too many runs
 // to make out, it's the part around the minute `focus`.
 pub fn overview(a: Job, b: Job, focus: Int) -> Span {
+  claim if is_in_first_pattern(a, b, focus) { result.from <= focus < result.to }
+
   settled = max(a.start, b.start)
   whole = Span {
     from: max(0, settled - min(a.interval, b.interval)),
@@ -102,6 +109,8 @@ pub fn strips(a: Job, b: Job, focus: Int) -> List<Span> {
     strip.from % turn(a, b) == 0 and strip.to == strip.from + turn(a, b)
   }
 
+  claim if is_in_first_pattern(a, b, focus) { is_drawn(result, focus) }
+
   // Strips that pass for a whole pattern leave out nothing that happens once both jobs have begun.
   claim if result.size >= pattern_of(a, b).length / turn(a, b) {
     every time: Int {
@@ -130,7 +139,23 @@ pub fn strips(a: Job, b: Job, focus: Int) -> List<Span> {
     prove are_alike(a, b, time, shown[at].from + time % dial)
   }
 
+  prove if is_in_first_pattern(a, b, focus) {
+    at = focus / dial - first
+    0 <= at < count and shown[at].from <= focus < shown[at].to
+  }
+
   shown
+}
+
+// Given the minute when the first collision begins, both pictures hold it. Both jobs are busy then,
+// so `both_busy` makes it red.
+pub proof fn first_collision_is_pictured(a: Job, b: Job, first: Collision) {
+  require collisions(a, b).first() == first
+  claim is_drawn([overview(a, b, first.from)], first.from)
+  claim is_drawn(strips(a, b, first.from), first.from)
+  claim is_busy(a, first.from) and is_busy(b, first.from)
+
+  proof first_comes_within_a_pattern(a, b, first)
 }
 
 // From this time on, a job is busy just when it would be if it had always been running.
