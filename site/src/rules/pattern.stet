@@ -134,9 +134,10 @@ pub proof fn first_comes_within_a_pattern(a: Job, b: Job, first: Collision) {
     runs = Runs { i: (time - a.start) / a.interval, j: (time - b.start) / b.interval }
     prove begins(a, runs.i) <= time and begins(b, runs.j) <= time
     prove runs.i >= first.a_run - pattern.a_runs and runs.j >= first.b_run - pattern.b_runs
+
+    // So both runs are still going at that time, and they collide.
     prove time < ends(a, runs.i) and time < ends(b, runs.j)
     prove is_listed(collisions(a, b), first_time(a, b, pattern, runs))
-    prove every entry in collisions(a, b) { first.from <= entry.from }
   }
 }
 
