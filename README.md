@@ -23,8 +23,11 @@ tried in Chromium.
 2. A suggested delay stays clear through the entire repeating pattern.
 3. One job ending just as the other starts is no collision.
 4. Whatever change the answer advises can be entered on the page, and after any remedy's button the
-   jobs never collide.
+   jobs never collide. While a job gives way, that's said of the runs as they really go.
 5. When the jobs collide, the pictures in § 1 and § 2 each show the beginning of the first collision.
+6. When a job gives way, no run that goes ahead ever collides with the other job, and each has the
+   fate that the rule below gives it.
+7. The held and skipped runs are exactly those that would collide, so § 7 agrees with the dial and § 6.
 
 The third is part of the definition of a collision, in site/src/rules/job.stet. The proofs go by
 that definition, which compares two runs and knows nothing of dials.
@@ -36,6 +39,19 @@ The owner has also decided these:
 - A suggested interval has no limit on its distance. The operator can judge it.
 - The totals of the list and the dial may differ when a run is longer than the dial, so long as the
   margin says why. That counts as agreeing.
+- One job may give way, with a wait from 0 minutes to a week, and the other never changes. A run is
+  **on time** if it collides with nothing. Otherwise it's **held** until the first minute from which it
+  would collide with nothing, if that's within its wait and it ends by the time its own next run is
+  due. Otherwise it's **skipped**. Later runs stay due when they were.
+- The dial and §§ 1 to 6 always show the runs as they're due, and § 7 shows them as they really go. A
+  job that loses all its runs gets a warning, and isn't called a success.
+- The best delay for a job that gives way skips the fewest runs, then waits the fewest minutes, and
+  then is the smallest.
+- When the arcs can't fit and nobody gives way, § 5 offers to let each job give way, with no waiting
+  and its best delay, unless it would lose all its runs. The answer adds the offer that skips the
+  smaller share of its job's runs, and in a tie the second job's.
+- "Put it back" restores all that a button changed. A delay, a cut or a new interval leaves the choice
+  of who gives way, and the wait, alone.
 
 **Proved,** for any two jobs that the page accepts and all their runs, however late:
 
