@@ -48,11 +48,16 @@ pub fn read_span(typed: Str) -> Minutes? {
   Minutes.of(total)
 }
 
-// Reads "4:38" or "day 2, 04:38", on a 24-hour clock.
+// Reads "4:38", "day 2, 04:38" or "04:38 on day 2", on a 24-hour clock.
 pub fn read_start(typed: Str) -> Start? {
   text = typed.lower_ascii().replace(",", " ")
+  if text.cut_text(" on day") is (time, some(day_number)) { return read_on_day(day_number, time) }
   rest = text.trim().strip_prefix("day") else return Start.of(try read_clock(text))
   (number, some(clock)) = rest.trim().cut(' ') else return none
+  read_on_day(number, clock)
+}
+
+fn read_on_day(number: Str, clock: Str) -> Start? {
   Start.of((try read_number(number) - 1) * day + try read_clock(clock))
 }
 

@@ -6,6 +6,8 @@ expect read_span("2 hrs 5 mi") == 125
 expect read_span("1 week") == 10_080
 expect read_start("4:38") == 278
 expect read_start("Day 2 00:05") == 1445
+expect read_start("04:38 on day 2") == 1718
+expect read_start(" 4:38, On Day 1 ") == 278
 
 test "a span that's empty, unclear or out of range is refused" {
   typed = each(
@@ -42,11 +44,27 @@ test "a start that's unclear or outside the first week is refused" {
   expect read_start(typed) is none
 }
 
+test "a start in a sentence's words needs one time and one day of the first week" {
+  typed = each(
+    "04:38 on",
+    "04:38 on day",
+    "04:38 on day 0",
+    "00:00 on day 8",
+    "04:38 on day 1,2",
+    "24:00 on day 2",
+    " on day 2",
+    "day 2, 04:38 on day 3",
+    "04:38 on day 2 on day 3",
+  )
+  expect read_start(typed) is none
+}
+
 test "what the page writes reads back" (length: Minutes, start: Start) {
   expect read_span(words.short_span(length)) == length
   expect read_span(words.span(length)) == length
   expect read_span(words.minutes(length)) == length and read_span(length.with_commas()) == length
   expect read_start(words.stamp(start)) == start
+  expect read_start(words.moment(start)) == start
 }
 
 test "a comma is read only between the thousands and the hundreds" (length: Minutes) {

@@ -46,3 +46,10 @@ test "a comma may set off thousands, and nothing else" {
   tab.press("tab")
   expect tab.value("Backup repeats every") == kept
 }
+
+test "a start may be typed as the sentences write it" {
+  tab = open_tab("/")
+  tab.type("Report first starts", "04:38 on day 2")
+  tab.press("tab")
+  expect tab.value("Report first starts") == "day 2, 04:38"
+}
