@@ -7,6 +7,7 @@ pub const week = 7 * day
 
 pub type Minutes = Int where 1 <= it <= week
 pub type Start = Int where 0 <= it < week
+pub type Wait = Int where 0 <= it <= week
 
 // Run 0 begins at `start`, and another begins after each `interval`, for ever.
 pub data Job { interval: Minutes, length: Minutes, start: Start }

@@ -1,0 +1,26 @@
+// What giving way costs a job in each pattern.
+import ./giving_way { GivingWay }
+
+// How many runs have each fate, and the minutes that the held ones wait.
+pub data Toll { on_time: Int = 0, held: Int = 0, skipped: Int = 0, waited: Int = 0 }
+
+pub fn Toll.runs(self) -> Int { @on_time + @held + @skipped }
+
+pub fn Toll.skips_all(self) -> Bool { @skipped == @runs() }
+
+pub fn toll_of(way: GivingWay) -> Toll {
+  first = way.first_run()
+  var toll = Toll {}
+  for run in first..first + way.runs_in_pattern() {
+    match way.fate(run) {
+      :on_time => toll.on_time += 1
+      :held(minutes) => {
+        toll.held += 1
+        toll.waited += minutes
+      }
+      :skipped => toll.skipped += 1
+    }
+  }
+
+  toll
+}

@@ -1,0 +1,60 @@
+// A slow, plain model of giving way, from the ticket's words. It walks through minutes, and calls
+// none of the rules.
+import ./giving_way { GivingWay }
+import ./job { Job }
+import ./model { Early, SmallJobs, is_running, slow_pattern }
+import ./toll { Toll }
+
+pub data SmallWay { small: SmallJobs, is_swapped: Bool, wait: Early }
+
+pub fn SmallWay.way(self) -> GivingWay {
+  (a, b) = @small.jobs()
+  (job, other) = if @is_swapped { (b, a) } else { (a, b) }
+  GivingWay { job, other, wait: @wait }
+}
+
+fn would_collide(way: GivingWay, start: Int) -> Bool {
+  for minute in start..start + way.job.length {
+    if is_running(way.other, minute) { return true }
+  }
+
+  false
+}
+
+// When the run that's due at `due` starts, or none if it's skipped.
+pub fn slow_start(way: GivingWay, due: Int) -> Int? {
+  if not would_collide(way, due) { return due }
+  for start in due..=due + way.wait {
+    if start + way.job.length > due + way.job.interval { return none }
+    if not would_collide(way, start) { return start }
+  }
+
+  none
+}
+
+// When each run is due, in some whole patterns after both jobs have begun.
+fn settled_runs(way: GivingWay, patterns: Int) -> List<Int> {
+  var from: Int = way.job.start
+  while from < way.other.start { from += way.job.interval }
+
+  count = patterns * slow_pattern(way.job, way.other) / way.job.interval
+  List.filled_by(count, run => from + run * way.job.interval)
+}
+
+pub fn slow_toll(way: GivingWay) -> Toll {
+  runs = settled_runs(way, 1)
+  waits = runs.filter_map(due => slow_start(way, due).map(start => start - due))
+  Toll {
+    on_time: waits.count(wait => wait == 0),
+    held: waits.count(wait => wait > 0),
+    skipped: runs.size - waits.size,
+    waited: waits.sum(),
+  }
+}
+
+pub const backup = Job { interval: 1440, length: 90, start: 120 }
+
+// A sync every 15 minutes that gives way to the nightly backup.
+pub fn sync(length: Int, start: Int, wait: Int = 0) -> GivingWay {
+  GivingWay { job: Job { interval: 15, length, start }, other: backup, wait }
+}
