@@ -52,6 +52,33 @@ pub fn slow_toll(way: GivingWay) -> Toll {
   }
 }
 
+// When each of a row's runs is due, and its wait if it's a held one.
+pub data SlowRow { due: List<Int>, wait: Int? }
+
+// Goes well past the first pattern. A run that's due whole patterns after a listed one is a repeat.
+pub fn slow_rows(way: GivingWay) -> List<SlowRow> {
+  (job, whole) = (way.job, slow_pattern(way.job, way.other))
+  var rows = List<SlowRow>(), seen = Set<Int>(), is_skipping = false
+  for due in job.start..max(job.start, way.other.start) + 3 * whole by job.interval {
+    wait = slow_start(way, due).map(start => start - due)
+    is_listed = wait != 0 and not seen.has(due % whole)
+    if is_listed {
+      seen.add(due % whole)
+      if not (is_skipping and wait is none) { rows.push(SlowRow { due: [], wait }) }
+      rows[rows.size - 1].due.push(due)
+    }
+
+    is_skipping = is_listed and wait is none
+  }
+
+  rows
+}
+
+pub fn slow_longest_gap(way: GivingWay) -> Int? {
+  starts = settled_runs(way, 3).filter_map(due => slow_start(way, due))
+  List.filled_by(max(0, starts.size - 1), at => starts[at + 1] - starts[at]).max()
+}
+
 pub const backup = Job { interval: 1440, length: 90, start: 120 }
 
 // A sync every 15 minutes that gives way to the nightly backup.
