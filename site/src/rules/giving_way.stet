@@ -1,9 +1,18 @@
 // What becomes of each run of a job that gives way to the other.
 import ./job { Job, Wait }
 import ./pattern { pattern_of }
+import ./schedule { Schedule, Side }
 
 // `job` gives way to `other`, which never changes. A run may be held for up to `wait` minutes.
 pub data GivingWay { job: Job, other: Job, wait: Wait }
+
+pub fn way_of(schedule: Schedule, giver: Side, wait: Wait) -> GivingWay {
+  GivingWay { job: schedule.job(giver), other: schedule.job(giver.other()), wait }
+}
+
+pub fn GivingWay.delayed(self, minutes: Int) -> GivingWay {
+  GivingWay { ..self, job: @job.moved(minutes) }
+}
 
 pub type Fate = on_time | held(minutes: Int) | skipped
 

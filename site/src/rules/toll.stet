@@ -1,4 +1,5 @@
 // What giving way costs a job in each pattern.
+import ./fold { turn }
 import ./giving_way { GivingWay }
 
 // How many runs have each fate, and the minutes that the held ones wait.
@@ -23,4 +24,17 @@ pub fn toll_of(way: GivingWay) -> Toll {
   }
 
   toll
+}
+
+// The delay that skips the fewest runs, then waits the fewest minutes, and then is the smallest.
+pub fn best_delay(way: GivingWay) -> Int {
+  var best = 0, least = toll_of(way)
+
+  // After a whole turn of the dial, the runs have the same fates in another order.
+  for delay in 1..turn(way.job, way.other) {
+    toll = toll_of(way.delayed(delay))
+    if (toll.skipped, toll.waited) < (least.skipped, least.waited) { (best, least) = (delay, toll) }
+  }
+
+  best
 }

@@ -1,7 +1,7 @@
 // A slow, plain model of giving way, from the ticket's words. It walks through minutes, and calls
 // none of the rules.
 import ./giving_way { GivingWay }
-import ./job { Job }
+import ./job { Job, week }
 import ./model { Early, SmallJobs, is_running, slow_pattern }
 import ./toll { Toll }
 
@@ -50,6 +50,20 @@ pub fn slow_toll(way: GivingWay) -> Toll {
     skipped: runs.size - waits.size,
     waited: waits.sum(),
   }
+}
+
+// A start that would pass day 7 is entered as the run before.
+pub fn slow_delayed(way: GivingWay, delay: Int) -> GivingWay {
+  start = way.job.start + delay
+  GivingWay { ..way, job: Job { ..way.job, start: if start < week { start } else { start - way.job.interval } } }
+}
+
+// After the job's whole interval, every position has been tried.
+pub fn slow_best_delay(way: GivingWay) -> Int {
+  List.filled_by(way.job.interval, delay => {
+    toll = slow_toll(slow_delayed(way, delay))
+    (toll.skipped, toll.waited, Int(delay))
+  }).sorted()[0].2
 }
 
 // When each of a row's runs is due, and its wait if it's a held one.

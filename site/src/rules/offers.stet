@@ -1,0 +1,30 @@
+// The best start for a job that gives way, and which jobs the page offers to let do so.
+import ./fold { spare }
+import ./giving_way { way_of }
+import ./job { Wait }
+import ./schedule { Schedule, Side }
+import ./toll { Toll, best_delay, toll_of }
+
+// Putting off `giver` by `delay` minutes gives `after`, where giving way costs it `toll`.
+pub data Offer { key giver: Side, wait: Wait, delay: Int, after: Schedule, toll: Toll }
+
+pub fn best_start(schedule: Schedule, giver: Side, wait: Wait) -> Offer {
+  delay = best_delay(way_of(schedule, giver, wait))
+  after = schedule.with_job(giver, schedule.job(giver).moved(delay))
+  Offer { giver, wait, delay, after, toll: toll_of(way_of(after, giver, wait)) }
+}
+
+// If the arcs can't fit, each job may give way with no waiting, unless it would lose all its runs.
+pub fn offers_for(schedule: Schedule) -> List<Offer> {
+  if spare(schedule.a, schedule.b) >= 0 { return [] }
+  [best_start(schedule, :a, 0), best_start(schedule, :b, 0)].filter(
+    offer => not offer.toll.skips_all()
+  )
+}
+
+// The offer that skips the smaller share of its job's runs, and in a tie the second.
+pub fn gentlest(offered: [Offer]) -> Offer? {
+  [first, second] = offered else return offered.first()
+  is_smaller = first.toll.skipped * second.toll.runs() < second.toll.skipped * first.toll.runs()
+  if is_smaller { first } else { second }
+}
