@@ -13,10 +13,10 @@ import ./rules/remedies { Remedy }
 import ./rules/schedule { Schedule, Side }
 import ./rules/tally { minutes_in_list, minutes_on_dial }
 
-live linked = link.read(router.query("a") else "", router.query("b") else "")
+live linked = link.read(router.query("a") else "", router.query("b") else "", way: router.query("way"))
 
 pub live is_link_damaged =
-  @linked is none and ["a", "b"].any(name => router.query(name) is not none)
+  @linked is none and ["a", "b", "way"].any(name => router.query(name) is not none)
 
 pub live current = @linked else examples.all[0].problem
 

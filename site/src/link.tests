@@ -10,7 +10,8 @@ fn opened(address: Str) -> Problem? {
     found.percent_decode_lenient().utf8_lossy()
   })
 
-  read(values[0], values[1])
+  way = parameters.filter_map(parameter => parameter.strip_prefix("way=")).first()
+  read(values[0], values[1], way: way.map(text => "{text}"))
 }
 
 // The address is the only place where the reader's work is kept.
@@ -22,7 +23,7 @@ test "an address that's cut off anywhere never opens as other jobs" (entered: Pr
   address = "{write(entered)}"
   for size in 0..address.size {
     if opened(address.first_bytes(size)) is some(found) {
-      expect found.schedule == entered.schedule
+      expect found.schedule == entered.schedule and found.choice == entered.choice
     }
   }
 }
@@ -36,6 +37,19 @@ test "an address never ends in punctuation" {
 test "a job that's incomplete or out of range isn't read" {
   text = each("", "60,5", "0,5,0,A", "60,0,0,A", "60,5,-1,A", "60,5,10080,A", "x,5,0,A")
   expect read(text, "60,5,0,B") is none and read("60,5,0,B", text) is none
+}
+
+test "a link without a choice is written and read as it always was" {
+  address = "?a=90,14,0,Backup&b=120,10,38,Report&end"
+  expect "{write(examples.all[0].problem)}" == address
+  expect opened(address)?.choice == Choice { giver: none, wait: 0 }
+}
+
+test "a choice that's incomplete or out of range isn't read" {
+  jobs = "a=60,5,0,A&b=60,5,0,B"
+  expect opened("?way=b,10080&{jobs}")?.choice == Choice { giver: Side.b, wait: 10_080 }
+  expect opened("?way={each("", "b", "b,", ",5", "c,5", "b,-1", "b,10081", "b,5,5")}&{jobs}")
+    is none
 }
 
 test "a link may have the longest name that a field takes, and no longer" {
@@ -98,4 +112,8 @@ test "a damaged link says so, until something is entered" with test_tabs {
 test "a link that's cut off inside its last figure is damaged" with test_tabs {
   tab = open_tab("/?a=60,10,0,Sync&b=60,20,30")  // It went on with "5,Billing", and they collide.
   expect tab.count(css(".notice")) == 1
+}
+
+test "a link that's cut off after its choice is damaged" with test_tabs {
+  expect open_tab("/?way=b,6").count(css(".notice")) == 1
 }

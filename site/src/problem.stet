@@ -1,12 +1,22 @@
 import unicode
+import ./rules/job { Wait }
 import ./rules/schedule { Schedule, Side }
 
 pub const max_name_length = 24
+pub const neither = "neither"
 
 pub type JobName = Text where it.char_count() <= max_name_length
 
+// Which job gives way, if either does, and how long it may wait.
+pub data Choice { giver: Side? = none, wait: Wait = 0 }
+
+// The word for the choice in a link or a menu.
+pub fn Choice.giver_name(self) -> Text {
+  if @giver is some(side) { side.name } else { neither }
+}
+
 // Everything that the reader has entered. The names are as she typed them.
-pub data Problem { a_name: JobName, b_name: JobName, schedule: Schedule }
+pub data Problem { a_name: JobName, b_name: JobName, schedule: Schedule, choice: Choice = Choice {} }
 
 pub fn Problem.typed_name(self, side: Side) -> Text {
   if side == :a { @a_name } else { @b_name }
