@@ -3,10 +3,10 @@ import ./rules/job { Job, day, hour, week }
 import ./text/reading
 import ./text/words
 
-pub table Quantity | label: Str      | hint: Str {
-  interval         | "repeats every" | "Write 45 or 1 h 30, from a minute to a week."
-  length           | "runs for"      | "Write 45 or 1 h 30, from a minute to a week."
-  start            | "first starts"  | "Write 14:30 or day 2, 14:30, up to day 7."
+pub table Quantity | field: Field {
+  interval | :interval
+  length | :length
+  start | :start
 }
 
 pub fn Quantity.of_job(self, job: Job) -> Int {
@@ -25,7 +25,14 @@ pub fn Quantity.set_in(self, job: Job, amount: Int) -> Job {
   }
 }
 
-pub fn Quantity.read(self, typed: Str) -> Int? {
+// A kind of figure that can be entered.
+pub table Field | label: Str      | hint: Str {
+  interval         | "repeats every" | "Write 45 or 1 h 30, from a minute to a week."
+  length           | "runs for"      | "Write 45 or 1 h 30, from a minute to a week."
+  start            | "first starts"  | "Write 14:30 or day 2, 14:30, up to day 7."
+}
+
+pub fn Field.read(self, typed: Str) -> Int? {
   if self == :start {
     Int(try reading.read_start(typed))
   } else {
@@ -33,7 +40,7 @@ pub fn Quantity.read(self, typed: Str) -> Int? {
   }
 }
 
-pub fn Quantity.write(self, amount: Int) -> Text {
+pub fn Field.write(self, amount: Int) -> Text {
   if self == :start { words.stamp(amount) } else { words.short_span(amount) }
 }
 
@@ -57,7 +64,7 @@ const interval_stops =
 const length_stops = graduate(1, [(1, hour), (5, 2 * hour), (30, 6 * hour), (6 * hour, day)])
 const start_stops = graduate(0, [(1, hour), (5, 3 * hour), (30, day), (day, week - day)])
 
-pub fn Quantity.stops(self) -> [Int] {
+pub fn Field.stops(self) -> [Int] {
   match self {
     :interval => interval_stops
     :length => length_stops
@@ -66,6 +73,6 @@ pub fn Quantity.stops(self) -> [Int] {
 }
 
 // The position of the last stop that isn't past `amount`.
-pub fn Quantity.stop_for(self, amount: Int) -> Int {
+pub fn Field.stop_for(self, amount: Int) -> Int {
   @stops().partition_point(stop => stop <= amount) - 1
 }

@@ -1,6 +1,6 @@
 import ../desk
 import ../problem { max_name_length }
-import ../quantity { Quantity }
+import ../quantity { Field, Quantity }
 import ../rules/schedule { Side }
 
 pub view JobFields(side: Side) {
@@ -16,7 +16,12 @@ pub view JobFields(side: Side) {
       on.input={desk.rename(side, value)}
     />
     for which in Quantity.all {
-      <AmountField side={side} which={which}/>
+      <AmountField
+        which={which.field}
+        whose={desk.current.name(side)}
+        amount={which.of_job(desk.jobs.job(side))}
+        on.set={desk.set_amount(side, which, value)}
+      />
     }
   </div>
 }
@@ -24,37 +29,36 @@ pub view JobFields(side: Side) {
 // Text that's being typed over the amount `before`.
 data Draft { text: Text, before: Int }
 
-fn Draft.amount(self, which: Quantity) -> Int { which.read(@text) else @before }
+fn Draft.amount(self, which: Field) -> Int { which.read(@text) else @before }
 
 // The working follows each key. While the text can't be read, it uses the amount from before.
-view AmountField(side: Side, which: Quantity) {
+view AmountField(which: Field, whose: Str, amount: Int, on.set: Int) {
   var typed: Draft? = none
 
-  live amount = which.of_job(desk.jobs.job(side))
-  live label = "{desk.current.name(side)} {which.label}"
+  live label = "{whose} {which.label}"
 
   // A draft lapses if something else changes the amount, so the field never contradicts the page.
-  live draft = if @typed is some(typed) and typed.amount(which) == @amount { @typed } else { none }
+  live draft = if @typed is some(typed) and typed.amount(which) == amount { @typed } else { none }
   live is_unreadable = @draft is some(draft) and which.read(draft.text) is none
 
   fn type_in(text: Str) {
-    next = Draft { text, before: @draft?.before else @amount }
-    desk.set_amount(side, which, next.amount(which))
+    next = Draft { text, before: @draft?.before else amount }
+    on.set(next.amount(which))
     @typed = next
   }
 
   fn give_up() {
     before = @draft?.before else return
     @typed = none
-    desk.set_amount(side, which, before)
+    on.set(before)
   }
 
   // Between two stops the thumb already rests on the lower, so the browser would step past it.
   fn step_down(event: KeyEvent) {
-    stop = which.stops()[which.stop_for(@amount)]
-    if stop == @amount { return }
+    stop = which.stops()[which.stop_for(amount)]
+    if stop == amount { return }
     event.prevent_default()
-    desk.set_amount(side, which, stop)
+    on.set(stop)
   }
 
   <div class="amount">
@@ -66,7 +70,7 @@ view AmountField(side: Side, which: Quantity) {
         autocomplete="off"
         autocapitalize="off"
         spellcheck="false"
-        value={@draft?.text else which.write(@amount)}
+        value={@draft?.text else which.write(amount)}
         on.input={type_in(value)}
         on.blur={@typed = none}
         on.keydown.enter={if not @is_unreadable { @typed = none }}
@@ -76,17 +80,15 @@ view AmountField(side: Side, which: Quantity) {
     <input
       type="range"
       aria-label="{@label}, slider"
-      aria-valuetext={which.write(@amount)}
+      aria-valuetext={which.write(amount)}
       min="0"
       max={which.stops().size - 1}
-      value={which.stop_for(@amount)}
-      on.input={desk.set_amount(side, which, which.stops()[value])}
+      value={which.stop_for(amount)}
+      on.input={on.set(which.stops()[value])}
       on.keydown={if event.key is "ArrowLeft" | "ArrowDown" { step_down(event) }}
     />
     if @is_unreadable {
-      <p class="hint" role="status">
-        "{which.hint} The working still uses {which.write(@amount)}."
-      </p>
+      <p class="hint" role="status">"{which.hint} The working still uses {which.write(amount)}."</p>
     }
   </div>
 }

@@ -29,10 +29,13 @@ test "each arrow key goes to the nearest stop in its direction, if there is one"
 ) {
   set_time_limit(5m)
   amount = which.of_job(entered)
-  lower = which.stops().filter(stop => stop < amount).max() else amount
-  higher = which.stops().filter(stop => stop > amount).min() else amount
+  lower = which.field.stops().filter(stop => stop < amount).max() else amount
+  higher = which.field.stops().filter(stop => stop > amount).min() else amount
   tab = open_jobs(entered, Job { interval: entered.interval, length: 1, start: 0 })
-  tab.press_in("One {which.label}, slider", "{if has_shift { "shift+" } else { "" }}{arrow.name}")
+  tab.press_in(
+    "One {which.field.label}, slider",
+    "{if has_shift { "shift+" } else { "" }}{arrow.name}",
+  )
   expected = if arrow is :right | :up { higher } else { lower }
   expect job_in_fields(tab, "One") == which.set_in(entered, expected)
 }

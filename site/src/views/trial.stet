@@ -17,7 +17,7 @@ fn change_text(which: Quantity, was: Int, now: Int) -> Text {
     return "first starts at {words.moment(now)}, not {words.moment(was)}"
   }
 
-  "{which.label} {words.minutes(now)}, not {was.with_commas()}"
+  "{which.field.label} {words.minutes(now)}, not {was.with_commas()}"
 }
 
 // Says what a remedy changed, so that it can be copied to the real scheduler or taken back.
