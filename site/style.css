@@ -185,7 +185,7 @@ h2 { margin: 0 0 0.4rem; font-size: 1.2rem; font-variant: small-caps; letter-spa
 }
 
 /* The fields and the dial stay beside the working, if the window is large enough to hold them. */
-@media screen and (width > 56rem) and (min-height: 36rem) {
+@media screen and (width > 56rem) and (min-height: 38rem) {
   .question { position: sticky; top: 1rem }
 }
 

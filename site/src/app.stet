@@ -4,7 +4,7 @@ import ./rules/schedule { Side }
 import ./views/answer { Answer }
 import ./views/colophon { Colophon }
 import ./views/dial { Dial }
-import ./views/job_fields { JobFields }
+import ./views/job_fields { ChoiceFields, JobFields }
 import ./views/ledger { Listing }
 import ./views/remedy { Remedying }
 import ./views/title { Title }
@@ -21,6 +21,7 @@ view Page() {
           <JobFields side={side}/>
         }
       </div>
+      <ChoiceFields/>
       <Dial/>
     </section>
     <article class="working">

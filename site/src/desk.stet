@@ -3,11 +3,12 @@
 import router
 import ./examples
 import ./link
-import ./problem { Problem }
+import ./problem { Choice, Problem }
 import ./quantity { Quantity }
 import ./rules/advice { advise }
 import ./rules/arcs { shared_arcs }
 import ./rules/fold
+import ./rules/job { Wait }
 import ./rules/pattern { collisions, pattern_of }
 import ./rules/remedies { Remedy }
 import ./rules/schedule { Schedule, Side }
@@ -32,20 +33,26 @@ pub live shared_minutes = minutes_on_dial(@shared)
 pub live delays = remedies.delays(@jobs)
 pub live advised = advise(@jobs)
 
+pub live choice = @current.choice
+
 pub fn rename(side: Side, name: Str) {
   router.step(link.write(@current.with_name(side, name)), name: "{side.name} name")
 }
 
 // Changes in a row from the same `control` make one step in the browser's history.
-fn reschedule(schedule: Schedule, control: Str = "") {
-  if schedule != @jobs {
-    router.step(link.write(Problem { ..@current, schedule }), name: control)
+fn reschedule(schedule: Schedule, chosen: Choice, control: Str = "") {
+  if schedule != @jobs or chosen != @choice {
+    router.step(link.write(Problem { ..@current, schedule, choice: chosen }), name: control)
   }
 }
 
+pub fn set_giver(giver: Side?) { reschedule(@jobs, Choice { ..@choice, giver }) }
+
+pub fn set_wait(wait: Wait) { reschedule(@jobs, Choice { ..@choice, wait }, control: "wait") }
+
 pub fn set_amount(side: Side, which: Quantity, amount: Int) {
   changed = which.set_in(@jobs.job(side), amount)
-  reschedule(@jobs.with_job(side, changed), control: "{side.name} {which.name}")
+  reschedule(@jobs.with_job(side, changed), @choice, control: "{side.name} {which.name}")
 }
 
 // Moves all of a job's runs later, or earlier if `minutes` is negative.
@@ -67,7 +74,7 @@ pub live trial = if @last_trial is some(last) and last.remedy.after == @jobs {
 
 pub fn try_remedy(remedy: Remedy) {
   @last_trial = Trial { entered: @jobs, remedy }
-  reschedule(remedy.after)
+  reschedule(remedy.after, @choice)
 }
 
-pub fn undo_remedy() { reschedule(@trial?.entered else return) }
+pub fn undo_remedy() { reschedule(@trial?.entered else return, @choice) }

@@ -117,3 +117,20 @@ test "a link that's cut off inside its last figure is damaged" with test_tabs {
 test "a link that's cut off after its choice is damaged" with test_tabs {
   expect open_tab("/?way=b,6").count(css(".notice")) == 1
 }
+
+test "a reload keeps the choice and the wait, and Back takes back each in turn" with test_tabs {
+  tab = open_tab("/")
+  tab.type("Who gives way", "Backup")
+  tab.type("Backup may wait", "1h")
+  tab.type("Report runs for", "9")
+  tab.type("Who gives way", "neither")
+  tab.reload()
+  expect tab.value("A job that gives way may wait") == "60 min"
+  tab.back()
+  expect tab.value("Backup may wait") == "60 min" and tab.value("Report runs for") == "9 min"
+  tab.back()
+  tab.back()
+  expect tab.value("Who gives way") == "a" and tab.value("Backup may wait") == "0 min"
+  tab.back()
+  expect tab.value("Who gives way") == "neither"
+}

@@ -1,4 +1,4 @@
-// The three numbers that describe a job, and how each is typed and dragged.
+// The three numbers that describe a job, and how those and the wait are typed and dragged.
 import ./rules/job { Job, day, hour, week }
 import ./text/reading
 import ./text/words
@@ -30,13 +30,14 @@ pub table Field | label: Str      | hint: Str {
   interval         | "repeats every" | "Write 45 or 1 h 30, from a minute to a week."
   length           | "runs for"      | "Write 45 or 1 h 30, from a minute to a week."
   start            | "first starts"  | "Write 14:30 or day 2, 14:30, up to day 7."
+  wait | "may wait" | "Write 45 or 1 h 30, from 0 to a week."
 }
 
 pub fn Field.read(self, typed: Str) -> Int? {
-  if self == :start {
-    Int(try reading.read_start(typed))
-  } else {
-    Int(try reading.read_span(typed))
+  match self {
+    :interval | :length => Int(try reading.read_span(typed))
+    :start => Int(try reading.read_start(typed))
+    :wait => Int(try reading.read_wait(typed))
   }
 }
 
@@ -63,12 +64,14 @@ const interval_stops =
 
 const length_stops = graduate(1, [(1, hour), (5, 2 * hour), (30, 6 * hour), (6 * hour, day)])
 const start_stops = graduate(0, [(1, hour), (5, 3 * hour), (30, day), (day, week - day)])
+const wait_stops = graduate(0, [(1, 30), (5, 2 * hour), (30, 6 * hour), (6 * hour, day), (day, week)])
 
 pub fn Field.stops(self) -> [Int] {
   match self {
     :interval => interval_stops
     :length => length_stops
     :start => start_stops
+    :wait => wait_stops
   }
 }
 

@@ -1,5 +1,5 @@
 // Reads the spans and times that people type. What could mean two things is refused.
-import ../rules/job { Minutes, Start, day, hour, week }
+import ../rules/job { Minutes, Start, Wait, day, hour, week }
 
 const units = [
   ("minutes", 1),
@@ -26,9 +26,14 @@ fn read_unit(word: Str) -> Int? {
   units.first_where(unit => unit.0.starts_with(word)).map(unit => unit.1)
 }
 
+pub fn read_span(typed: Str) -> Minutes? { Minutes.of(try read_minutes(typed)) }
+
+pub fn read_wait(typed: Str) -> Wait? { Wait.of(try read_minutes(typed)) }
+
 // Reads "90", "1,440 min", "1h30" or "2 days 3 hours". The larger units come first.
-pub fn read_span(typed: Str) -> Minutes? {
+fn read_minutes(typed: Str) -> Int? {
   text = typed.trim().lower_ascii()
+  if text.is_empty() { return none }
   var rest: Str = text, total = 0, last_unit: Int? = none
   while not rest.is_empty() {
     after_number = rest[rest.bytes.skip(0, number_marks)..]
@@ -45,7 +50,7 @@ pub fn read_span(typed: Str) -> Minutes? {
     last_unit = unit
   }
 
-  Minutes.of(total)
+  total
 }
 
 // Reads "4:38", "day 2, 04:38" or "04:38 on day 2", on a 24-hour clock.

@@ -75,7 +75,13 @@ test "a comma is read only between the thousands and the hundreds" (length: Minu
   }
 }
 
+test "a wait is read from none to a week" (wait: Wait) {
+  expect read_wait(words.short_span(wait)) == wait and read_wait(words.minutes(wait)) == wait
+  expect read_wait(each("", " ", "min", "-1", "10,081", "1 week 1 min")) is none
+}
+
 test "no text makes a reader panic" (typed: Text) {
   _ = read_span(typed)
   _ = read_start(typed)
+  _ = read_wait(typed)
 }

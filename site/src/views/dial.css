@@ -4,7 +4,7 @@
    leaves room at its sides for a thumb to scroll by. */
 svg {
   display: block;
-  width: min(100%, 78vw, clamp(17rem, 100svh - 26rem, 28rem));
+  width: min(100%, 78vw, clamp(17rem, 100svh - 30rem, 28rem));
   margin: 0 auto;
   overflow: visible;
   touch-action: none;

@@ -1,5 +1,5 @@
 /* A field is a blank left in the print, to be filled in with the job's ink. */
-input {
+input, select {
   width: 100%;
   min-width: 0;
   height: auto;
@@ -29,12 +29,21 @@ label {
   white-space: nowrap;
 }
 
-label input {
+label :is(input, select) {
   grid-column: auto;
   padding-inline: 0.3rem;
   border-bottom: 1px dotted var(--faded);
   background: #fdf9ee;
   text-align: right;
+}
+
+.choice { align-items: start; margin-top: 0.2rem; padding-top: 0.5rem; border-top: 1px solid var(--rule) }
+.choice:not(.job-a, .job-b) { --job-ink: var(--ink); --job-wash: var(--rule) }
+.choice select { padding-right: 1.1rem; background: #fdf9ee var(--arrow) right 0.25rem center / 0.6rem 0.3rem no-repeat; text-overflow: ellipsis }
+select { --arrow: conic-gradient(from -45deg at 50% 100%, var(--faded) 90deg, transparent 0); appearance: none; cursor: pointer }
+
+@media (width > 30rem) {
+  .choice > label { grid-template-columns: auto minmax(0, 1fr); gap: 0.4rem }
 }
 
 .job-name:hover { background: #fff6 }
@@ -83,5 +92,5 @@ input::-moz-range-thumb { border: 1px solid var(--job-ink); background: var(--jo
 
 @media (max-width: 30rem) {
   label { grid-template-columns: minmax(0, 1fr); line-height: 1.25 }
-  label input { text-align: left }
+  label :is(input, select) { text-align: left }
 }

@@ -1,5 +1,5 @@
 import ../desk
-import ../problem { max_name_length }
+import ../problem { max_name_length, neither }
 import ../quantity { Field, Quantity }
 import ../rules/schedule { Side }
 
@@ -26,13 +26,46 @@ pub view JobFields(side: Side) {
   </div>
 }
 
+pub view ChoiceFields() {
+  giver = desk.choice.giver
+
+  <div
+    class="jobs choice"
+    class.job-a={giver == Side.a}
+    class.job-b={giver == Side.b}
+    role="group"
+    aria-label="Giving way"
+  >
+    <label>
+      "who gives way"
+      <select
+        aria-label="Who gives way"
+        value={desk.choice.giver_name()}
+        on.change={desk.set_giver(Side.from_name(value))}
+      >
+        <option value={neither}>"neither"</option>
+        for side in Side.all {
+          <option value={side.name}>{desk.current.name(side)}</option>
+        }
+      </select>
+    </label>
+    <AmountField
+      which={:wait}
+      whose={if giver is some(side) { desk.current.name(side) } else { "A job that gives way" }}
+      amount={desk.choice.wait}
+      is_disabled={giver is none}
+      on.set={desk.set_wait(value)}
+    />
+  </div>
+}
+
 // Text that's being typed over the amount `before`.
 data Draft { text: Text, before: Int }
 
 fn Draft.amount(self, which: Field) -> Int { which.read(@text) else @before }
 
 // The working follows each key. While the text can't be read, it uses the amount from before.
-view AmountField(which: Field, whose: Str, amount: Int, on.set: Int) {
+view AmountField(which: Field, whose: Str, amount: Int, is_disabled: Bool = false, on.set: Int) {
   var typed: Draft? = none
 
   live label = "{whose} {which.label}"
@@ -66,6 +99,7 @@ view AmountField(which: Field, whose: Str, amount: Int, on.set: Int) {
       {which.label}
       <input
         aria-label={@label}
+        disabled={is_disabled}
         aria-invalid={@is_unreadable}
         autocomplete="off"
         autocapitalize="off"
@@ -81,6 +115,7 @@ view AmountField(which: Field, whose: Str, amount: Int, on.set: Int) {
       type="range"
       aria-label="{@label}, slider"
       aria-valuetext={which.write(amount)}
+      disabled={is_disabled}
       min="0"
       max={which.stops().size - 1}
       value={which.stop_for(amount)}

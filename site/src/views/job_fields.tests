@@ -56,3 +56,22 @@ test "a start may be typed as the sentences write it" {
   tab.press("tab")
   expect tab.value("Report first starts") == "day 2, 04:38"
 }
+
+test "neither job gives way at first, and the wait is asked of one that does" {
+  tab = open_tab("/")
+  expect tab.value("Who gives way") == "neither"
+  expect tab.is_disabled("A job that gives way may wait")
+  tab.type("Who gives way", "Report")
+  expect tab.value("Report may wait") == "0 min" and not tab.is_disabled("Report may wait")
+  tab.type("Report may wait, slider", "31")
+  expect tab.value("Report may wait") == "35 min"
+}
+
+test "a wait may be from nothing to a week" {
+  (typed, kept) = each(("0", "0 min"), ("10,080", "7 d"), ("10,081", "5 min"), ("", "5 min"))
+  tab = open_tab("/?way=b,5&a=60,5,0,One&b=60,5,0,Two")
+  tab.type("Two may wait", typed)
+  expect tab.is_visible(css(".hint")) == (kept == "5 min")
+  tab.press("tab")
+  expect tab.value("Two may wait") == kept
+}
