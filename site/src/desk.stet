@@ -8,11 +8,13 @@ import ./quantity { Quantity }
 import ./rules/advice { advise }
 import ./rules/arcs { shared_arcs }
 import ./rules/fold
+import ./rules/giving_way { way_of }
 import ./rules/job { Wait }
 import ./rules/pattern { collisions, pattern_of }
 import ./rules/remedies { Remedy }
 import ./rules/schedule { Schedule, Side }
 import ./rules/tally { minutes_in_list, minutes_on_dial }
+import ./rules/toll { toll_of }
 
 live linked = link.read(router.query("a") else "", router.query("b") else "", way: router.query("way"))
 
@@ -34,6 +36,11 @@ pub live delays = remedies.delays(@jobs)
 pub live advised = advise(@jobs)
 
 pub live choice = @current.choice
+pub live way = @choice.giver.map(giver => way_of(@jobs, giver, @choice.wait))
+pub live fates = @way.map(toll_of)
+
+// The runs collide as they're due, but not as they really go.
+pub live is_averted = @way is not none and not @is_clear
 
 pub fn rename(side: Side, name: Str) {
   router.step(link.write(@current.with_name(side, name)), name: "{side.name} name")

@@ -18,6 +18,11 @@ pub fn open_jobs(a: Job, b: Job) -> BrowserTab {
   open_tab("/?a={a.interval},{a.length},{a.start},One&b={b.interval},{b.length},{b.start},Two")
 }
 
+// Opens the nightly backup and a sync, as in `open_sync("15,2,14", way: "b,0")`.
+pub fn open_sync(sync: Str, way: Str = "neither,0") -> BrowserTab {
+  open_tab("/?way={way}&a=1440,90,120,Backup&b={sync},Sync")
+}
+
 pub fn job_in_fields(tab: BrowserTab, name: Str) -> Job? {
   Job {
     interval: try read_span(tab.value("{name} repeats every")),

@@ -1,4 +1,6 @@
 import ../desk
+import ../rules/schedule { Side }
+import ../rules/toll { Toll }
 import ../text/words
 import ./print { Name }
 import ./remedy { no_interval }
@@ -8,9 +10,13 @@ const no_cut = "They collide, and neither a start time nor a cut in whole minute
 
 // The result in brief, for a reader who won't stay for the working.
 pub view Answer() {
-  <section class="answer" class.is-clear={desk.is_clear} aria-live="polite" tabindex="-1">
+  is_success = desk.is_clear or (desk.fates is some(fates) and not fates.skips_all())
+
+  <section class="answer" class.is-clear={is_success} aria-live="polite" tabindex="-1">
     <h2>"Answer"</h2>
-    if desk.listed.first() is some(first) {
+    if desk.is_averted and (desk.choice.giver, desk.fates) is (some(giver), some(fates)) {
+      <GivenWay giver={giver} fates={fates}/>
+    } else if desk.listed.first() is some(first) {
       <p class="verdict"><Verdict/></p>
       <p>
         "The first collision is at {words.moment(first.from)}. "
@@ -25,6 +31,29 @@ pub view Answer() {
       <TrialNote/>
     }
   </section>
+}
+
+fn how_many_are(count: Int) -> Text {
+  match count {
+    0 => "none is"
+    1 => "1 is"
+    else => "{count.with_commas()} are"
+  }
+}
+
+view GivenWay(giver: Side, fates: Toll) {
+  <p class="verdict">
+    if fates.skips_all() {
+      "Take care: by giving way, " <Name side={giver}/> " " <strong>"would never run"</strong>
+      " once both jobs have begun."
+    } else {
+      "They " <strong>"never collide"</strong> ", so long as " <Name side={giver}/> " gives way."
+    }
+  </p>
+  <p>
+    "It has {words.counted(fates.runs(), "run")} in every {words.period(words.span(desk.whole.length))}: "
+    "{how_many_are(fates.skipped)} skipped, and {how_many_are(fates.held)} held."
+  </p>
 }
 
 view Verdict() {

@@ -1,5 +1,5 @@
 import test_tabs { css, open_tab }
-import ../reader { all_clear, neither_helps, sentences, verdict }
+import ../reader { all_clear, neither_helps, open_sync, sentences, verdict }
 
 with test_tabs
 
@@ -42,4 +42,32 @@ test "if no interval will do either, the answer and the working say so, and offe
 test "a pattern of one day comes every day" {
   tab = open_tab("/?a=1440,120,120,Backup&b=10,2,0,Sync")
   expect tab.texts(css(".answer p"))[1].ends_with("They meet 12 times in every day.")
+}
+
+test "a job that gives way is told how many runs that costs" {
+  tab = open_sync("15,5,5", way: "b,60")
+  expect tab.texts(css(".answer.is-clear p")) == [
+    "They never collide, so long as Sync gives way.",
+    "It has 96 runs in every day: 5 are skipped, and 1 is held.",
+  ]
+  tab.type("Sync first starts", "00:04")
+  expect tab.texts(css(".answer p"))[1]
+    == "It has 96 runs in every day: 6 are skipped, and none is held."
+}
+
+test "a job that would lose all its runs is warned, and that's no success" {
+  tab = open_sync("15,2,165", way: "a,0")
+  expect tab.texts(css(".answer:not(.is-clear) p")) == [
+    "Take care: by giving way, Backup would never run once both jobs have begun.",
+    "It has 1 run in every day: 1 is skipped, and none is held.",
+  ]
+}
+
+test "jobs that are clear anyway keep their answer and their working" {
+  tab = open_tab("/")
+  tab.click("A close shave")
+  parts = css(".answer, .dial, .article:not(#article-7)")
+  before = tab.texts(parts)
+  tab.type("Who gives way", "Import")
+  expect tab.texts(parts) == before and verdict(tab) == all_clear
 }

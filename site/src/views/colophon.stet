@@ -1,6 +1,7 @@
 import browser
 import router
 import widgets/toasts
+import ../desk
 
 action copy_link() {
   skip if running
@@ -16,7 +17,9 @@ pub view Colophon() {
   <footer class="colophon">
     <p>
       "Time is counted in whole minutes from the midnight that begins day 1, on a clock that "
-      "never changes for summer. Every run is taken to start on time, and to last as long as stated."
+      "never changes for summer. Every run is taken to start on time"
+      if desk.way is not none { " unless it gives way" }
+      ", and to last as long as stated."
     </p>
     <div class="choices">
       <button class="try" on.click={copy_link()}>"Copy a link to this working"</button>

@@ -4,7 +4,7 @@ import ../rules/arcs { arc_of }
 import ../rules/job { Job }
 import ../rules/schedule { Side }
 import ../text/words
-import ./print { Name }
+import ./print { Name, if_nobody_gave_way }
 
 const hub_radius = 76
 const rim_radius = 170
@@ -92,7 +92,11 @@ pub view Dial() {
       " is the outer, "
       <Name side={:b}/>
       " the inner."
-      if not desk.is_clear { " Red is where they meet." }
+      if desk.is_averted {
+        " Red is where they would meet {if_nobody_gave_way}."
+      } else if not desk.is_clear {
+        " Red is where they meet."
+      }
       if not desk.is_clear and desk.spare >= 0 { " The dashes show the delay that parts them." }
     </figcaption>
   </figure>

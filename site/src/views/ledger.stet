@@ -5,7 +5,7 @@ import ../desk
 import ../rules/pattern { Collision }
 import ../rules/tally { minutes_in_list }
 import ../text/words
-import ./print { Article, Term }
+import ./print { Article, Term, if_nobody_gave_way }
 import ./timelines { Meeting }
 
 const smallest_page = 10
@@ -16,15 +16,20 @@ Entry is fields.Fields
 
 pub view Listing() {
   count = desk.listed.size
+  (counted, subject) = (words.counted(count, "collision"), if count == 1 { "It" } else { "Each" })
 
   <Article number={6} title="The collisions, one by one">
     if count == 0 {
       <p>"Go through the whole pattern, run by run. There are " <strong>"none"</strong> "."</p>
     } else {
       <p>
-        "Go through the whole pattern, run by run. It has "
-        <strong>{words.counted(count, "collision")}</strong> ". "
-        "{if count == 1 { "It" } else { "Each" }} comes again every {words.period(words.span(desk.whole.length))}."
+        "Go through the whole pattern, run by run. "
+        if desk.is_averted {
+          "It would have " <strong>{counted}</strong> " {if_nobody_gave_way}. {subject} would come"
+        } else {
+          "It has " <strong>{counted}</strong> ". {subject} comes"
+        }
+        " again every {words.period(words.span(desk.whole.length))}."
       </p>
     }
     view margin() {

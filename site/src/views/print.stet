@@ -2,6 +2,9 @@
 import ../desk
 import ../rules/schedule { Side }
 
+// The dial and the first six articles show the runs as they're due, whoever gives way.
+pub const if_nobody_gave_way = "if nobody gave way"
+
 // A job's name, in the ink of its arc.
 pub view Name(side: Side) {
   <bdi class="name job-{side.name}">{desk.current.name(side)}</bdi>

@@ -7,7 +7,7 @@ import ../rules/leeway { leeway }
 import ../rules/remedies { Remedy, nearest_interval, shortenings }
 import ../rules/schedule { Side }
 import ../text/words { minutes, moment }
-import ./print { Article, Name, Term }
+import ./print { Article, Name, Term, if_nobody_gave_way }
 import ./trial { DelayButton, TrialNote }
 
 pub const no_interval = "No new interval for either job alone will do."
@@ -51,10 +51,17 @@ view Leeway() {
   </Article>
 }
 
+view Alternative() {
+  if desk.is_averted {
+    <p>"They would collide {if_nobody_gave_way}. Here is what it takes for no run to give way."</p>
+  }
+}
+
 view Delaying(best: Remedy, other: Remedy) {
   start = desk.jobs.job(best.delayed).start
 
   <Article number={5} title="The smallest delay">
+    <Alternative/>
     <p>
       "Turn the arc of " <Name side={best.delayed}/> " forward until it starts just where "
       <Name side={other.delayed}/> " ends. That takes " <strong>{minutes(best.delay)}</strong>
@@ -88,6 +95,7 @@ view Shortening() {
   live new_intervals = Side.all.filter_map(side => nearest_interval(desk.jobs, side))
 
   <Article number={5} title="How much shorter the runs must be">
+    <Alternative/>
     <p>
       "Between them the runs must lose " <strong>{minutes(-desk.spare)}</strong> ". "
       if @cuts.is_empty() {

@@ -4,6 +4,9 @@ import ../rules/arcs { Arc, arc_of }
 import ../rules/pattern { Collision }
 import ../rules/timeline { Span, both_busy, busy, overview, run_span, strips }
 import ../text/words
+import ./print { if_nobody_gave_way }
+
+const would_collide = " Red is where they would collide {if_nobody_gave_way}."
 
 live settled = max(desk.jobs.a.start, desk.jobs.b.start)
 live focus = desk.listed.first()?.from else Int(@settled)
@@ -69,7 +72,7 @@ pub view Overview() {
       } else {
         "Part of the pattern, which is too long to draw."
       }
-      if not desk.is_clear { " Collisions are red." }
+      if desk.is_averted { "{would_collide}" } else if not desk.is_clear { " Collisions are red." }
     </figcaption>
   </figure>
 }
@@ -104,6 +107,7 @@ pub view Strips() {
       if shown.size > total {
         " One more is drawn first, in which the jobs are getting started."
       }
+      if desk.is_averted { "{would_collide}" }
     </figcaption>
   </figure>
 }

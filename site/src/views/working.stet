@@ -5,7 +5,7 @@ import ../rules/fold { gap }
 import ../rules/job { day }
 import ../rules/schedule { Side }
 import ../text/words { minutes, period, times }
-import ./print { Article, Division, Name, Term }
+import ./print { Article, Division, Name, Term, if_nobody_gave_way }
 import ./timelines { Overview, Strips }
 
 const year = 365 * day
@@ -109,16 +109,17 @@ view Placement(side: Side) {
 
 view Sharing() {
   (a, b) = (desk.jobs.a, desk.jobs.b)
+  collide: Text = if desk.is_averted { "would collide {if_nobody_gave_way}" } else { "collide" }
 
   <p>
     if desk.shared_minutes == desk.turn {
-      "The arcs share " <strong>"the whole dial"</strong> ". So the jobs collide."
+      "The arcs share " <strong>"the whole dial"</strong> ". So the jobs {collide}."
     } else if not desk.is_clear {
       places = desk.shared.map(
         arc => "from {arc.from.with_commas()} to {arc.end(desk.turn).with_commas()}"
       )
       "The arcs share " <strong>{minutes(desk.shared_minutes)}</strong>
-      ", {places.join(" and ")}. So the jobs collide."
+      ", {places.join(" and ")}. So the jobs {collide}."
     } else if gap(a, b) == a.length or gap(b, a) == b.length {
       "The arcs " <strong>"only touch"</strong>
       ". One job ends just as the other starts, and that is no collision."
@@ -142,7 +143,11 @@ pub view Fitting() {
         "with {if desk.spare == 0 { "nothing" } else { minutes(desk.spare) }} to spare."
       } else {
         "So the arcs " <strong>"cannot fit"</strong> ". They are {minutes(-desk.spare)} too long. "
-        "Turn them as you please, they will still overlap."
+        if desk.is_averted {
+          "Turn them as you please, the jobs would still collide {if_nobody_gave_way}."
+        } else {
+          "Turn them as you please, they will still overlap."
+        }
       }
     </p>
     view margin() {

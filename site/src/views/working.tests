@@ -1,4 +1,4 @@
-import test_tabs { open_tab }
+import test_tabs { css, open_tab }
 import ../reader { figures, open_with, sentences }
 import ../rules/job { Minutes }
 
@@ -67,4 +67,23 @@ test "jobs that start every minute are said to" with test_tabs {
   tab = open_with(["1", "1", "0:00"], ["1", "1", "0:00"])
   expect sentences(tab, 1)[0].starts_with("Backup starts every minute, and Report every minute.")
   expect sentences(tab, 6)[0].ends_with("It comes again every minute.")
+}
+
+test "while a job gives way, the dial and each article say what would happen, in the same figures"
+    with test_tabs {
+  tab = open_tab("/?a=60,{each(12, 2)},0,Sync&b=45,9,30,Billing")
+  numbers = css(".hub, .article:not(#article-7) .margin, #article-6 td:nth-child(2)")
+  before = tab.texts(numbers)
+  expect not tab.has_text(css("main"), "would")
+  tab.type("Who gives way", "Billing")
+  expect tab.texts(numbers) == before
+
+  // If the arcs can fit, § 4 speaks of no collision.
+  for part in tab.texts(css(".dial, .article:not(#article-7)")) {
+    expect part.contains("if nobody gave way") != part.contains("can fit")
+  }
+
+  expect sentences(tab, 3)[2].ends_with("So the jobs would collide if nobody gave way.")
+  expect sentences(tab, 6)[0]
+    .ends_with("It would have 1 collision if nobody gave way. It would come again every 3 hours.")
 }
