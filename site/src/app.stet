@@ -9,6 +9,7 @@ import ./views/ledger { Listing }
 import ./views/remedy { Remedying }
 import ./views/title { Title }
 import ./views/working { Fitting, Folding, Placing, Repeating }
+import ./views/yielding { Yielding }
 
 const config = site.Config { base: "./" }
 
@@ -37,6 +38,7 @@ view Page() {
       <Fitting/>
       <Remedying/>
       <Listing/>
+      <Yielding/>
       <Colophon/>
     </article>
   </main>

@@ -10,6 +10,7 @@ import ./rules/arcs { shared_arcs }
 import ./rules/fold
 import ./rules/giving_way { way_of }
 import ./rules/job { Wait }
+import ./rules/offers { Offer }
 import ./rules/pattern { collisions, pattern_of }
 import ./rules/remedies { Remedy }
 import ./rules/schedule { Schedule, Side }
@@ -67,21 +68,32 @@ pub fn nudge(side: Side, minutes: Int) {
   set_amount(side, :start, @jobs.job(side).moved(minutes).start)
 }
 
-// A remedy that was tried, and the schedule that it took the place of.
-pub data Trial { entered: Schedule, remedy: Remedy }
+// A remedy that was tried on the problem `entered`, and left the jobs `after` and the choice `chosen`.
+// It advised that the `delayed` job first start at `start`, which may be past day 7.
+pub data Trial { entered: Problem, after: Schedule, chosen: Choice, delayed: Side, start: Int }
 
 var last_trial: Trial? = none
 
-// A remedy can be taken back while the jobs are as it left them.
-pub live trial = if @last_trial is some(last) and last.remedy.after == @jobs {
+// A remedy can be taken back while the jobs and the choice are as it left them.
+pub live trial = if @last_trial is some(last) and last.after == @jobs and last.chosen == @choice {
   @last_trial
 } else {
   none
 }
 
-pub fn try_remedy(remedy: Remedy) {
-  @last_trial = Trial { entered: @jobs, remedy }
-  reschedule(remedy.after, @choice)
+fn begin_trial(after: Schedule, chosen: Choice, delayed: Side, delay: Int) {
+  start = @jobs.job(delayed).start + delay
+  @last_trial = Trial { entered: @current, after, chosen, delayed, start }
+  reschedule(after, chosen)
 }
 
-pub fn undo_remedy() { reschedule(@trial?.entered else return, @choice) }
+pub fn try_remedy(remedy: Remedy) { begin_trial(remedy.after, @choice, remedy.delayed, remedy.delay) }
+
+pub fn try_offer(offer: Offer) {
+  begin_trial(offer.after, Choice { giver: offer.giver, wait: offer.wait }, offer.giver, offer.delay)
+}
+
+pub fn undo_remedy() {
+  entered = @trial?.entered else return
+  reschedule(entered.schedule, entered.choice)
+}

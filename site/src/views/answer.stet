@@ -54,6 +54,7 @@ view GivenWay(giver: Side, fates: Toll) {
     "It has {words.counted(fates.runs(), "run")} in every {words.period(words.span(desk.whole.length))}: "
     "{how_many_are(fates.skipped)} skipped, and {how_many_are(fates.held)} held."
   </p>
+  <TrialNote/>
 }
 
 view Verdict() {

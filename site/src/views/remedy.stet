@@ -8,7 +8,7 @@ import ../rules/remedies { Remedy, nearest_interval, shortenings }
 import ../rules/schedule { Side }
 import ../text/words { minutes, moment }
 import ./print { Article, Name, Term, if_nobody_gave_way }
-import ./trial { DelayButton, TrialNote }
+import ./trial { DelayButton, TrialNote, past_day_7 }
 
 pub const no_interval = "No new interval for either job alone will do."
 
@@ -66,9 +66,7 @@ view Delaying(best: Remedy, other: Remedy) {
       "Turn the arc of " <Name side={best.delayed}/> " forward until it starts just where "
       <Name side={other.delayed}/> " ends. That takes " <strong>{minutes(best.delay)}</strong>
       ", and no less will do. Start it at {moment(best.delayed_start())} instead of {moment(start)}."
-      if best.delayed_start() >= week {
-        " That is past day 7, so the page will enter the run before it as the first."
-      }
+      if best.delayed_start() >= week { " {past_day_7}" }
     </p>
     <p>
       "If " <Name side={other.delayed}/> " is to wait instead, it must wait {minutes(other.delay)}."

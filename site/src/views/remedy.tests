@@ -97,3 +97,21 @@ test "a dial of one minute has no cut to offer" {
   expect sentences(tab, 5)[0].starts_with("Between them the runs must lose 9 minutes. They would")
   expect tab.count(css(".cuts li")) == 0 and tab.count(css(".intervals li")) == 2
 }
+
+test "a delay, a cut and a new interval leave the choice and the wait alone" {
+  (length, button) =
+    each((2, ".delay:first-child"), (12, "#cuts-0 + button"), (12, "#intervals-1 + button"))
+  tab = open_tab("/?way=a,7&a=60,{length},0,One&b=45,9,30,Two&end")
+  entered = tab.address()
+  tab.click(css(button))
+  expect verdict(tab) == all_clear and tab.value("One may wait") == "7 min"
+  tab.click(css("#article-5 button", text: "Put it back"))
+  expect tab.address() == entered
+}
+
+test "a remedy can't be taken back over a later choice" {
+  tab = open_tab("/")
+  tab.click("Delay Backup by 18 minutes")
+  tab.type("Who gives way", "Report")
+  expect not tab.is_visible("Put it back")
+}

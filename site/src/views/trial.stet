@@ -1,10 +1,12 @@
 import ../desk
-import ../quantity { Quantity }
+import ../quantity { Field, Quantity }
 import ../rules/job { week }
 import ../rules/remedies { Remedy }
 import ../rules/schedule { Side }
 import ../text/words
 import ./print { Name }
+
+pub const past_day_7 = "That is past day 7, so the page will enter the run before it as the first."
 
 pub view DelayButton(remedy: Remedy) {
   <button class="try delay" on.click={desk.try_remedy(remedy)}>
@@ -12,30 +14,36 @@ pub view DelayButton(remedy: Remedy) {
   </button>
 }
 
-fn change_text(which: Quantity, was: Int, now: Int) -> Text {
+fn change_text(which: Field, was: Int, now: Int) -> Text {
   if which == :start {
     return "first starts at {words.moment(now)}, not {words.moment(was)}"
   }
 
-  "{which.field.label} {words.minutes(now)}, not {was.with_commas()}"
+  "{which.label} {words.minutes(now)}, not {was.with_commas()}"
 }
 
 // Says what a remedy changed, so that it can be copied to the real scheduler or taken back.
 pub view TrialNote() {
   trial = desk.trial else return
-  remedy = trial.remedy
+  (earlier, chosen) = (trial.entered.choice, trial.chosen)
 
   <div class="trial">
     for side in Side.all {
+      if chosen.giver == side and earlier.giver != side {
+        <span><Name side={side}/> " now gives way, where neither did. "</span>
+      }
+      if chosen.giver == side and earlier.wait != chosen.wait {
+        <span><Name side={side}/> " now {change_text(:wait, earlier.wait, chosen.wait)}. "</span>
+      }
       for which in Quantity.all {
-        (was, now) = (which.of_job(trial.entered.job(side)), which.of_job(desk.jobs.job(side)))
+        (was, now) = (which.of_job(trial.entered.schedule.job(side)), which.of_job(desk.jobs.job(side)))
         if was != now {
-          <span><Name side={side}/> " now {change_text(which, was, now)}. "</span>
+          <span><Name side={side}/> " now {change_text(which.field, was, now)}. "</span>
         }
       }
-      if side == remedy.delayed and remedy.delayed_start() >= week {
+      if side == trial.delayed and trial.start >= week {
         <span>
-          "The delay is to {words.moment(remedy.delayed_start())}. "
+          "The delay is to {words.moment(trial.start)}. "
           "That is past day 7, so the page has entered the run before it. "
         </span>
       }

@@ -1,0 +1,87 @@
+// The seventh article, which follows the runs of a job that gives way as they really go.
+import ../desk
+import ../rules/giving_way { GivingWay }
+import ../rules/job { week }
+import ../rules/offers { best_start }
+import ../rules/schedule { Side }
+import ../rules/setbacks { longest_gap }
+import ../rules/toll { Toll }
+import ../text/words { counted, minutes, moment }
+import ./print { Article, Name, Term }
+import ./trial { TrialNote, past_day_7 }
+
+pub view Yielding() {
+  (some(giver), some(way), some(fates)) = (desk.choice.giver, desk.way, desk.fates) else return
+
+  <Article number={7} title="Giving way">
+    <Rule giver={giver} way={way} fates={fates}/>
+    <p>
+      if longest_gap(way) is some(longest) {
+        "The longest time from one of its starts to the next is "
+        <strong>{minutes(longest)}</strong> "."
+      } else {
+        <em class="caution">"Every run is skipped, so it would never run once both have begun."</em>
+      }
+    </p>
+    <BestDelay giver={giver} fates={fates}/>
+    <TrialNote/>
+    view margin() {
+      <div class="sum">
+        <Term amount={fates.on_time} note="on time"/>
+        <Term sign="+" amount={fates.held} note="held"/>
+        <Term sign="+" amount={fates.skipped} note="skipped"/>
+        <Term amount={way.runs_in_pattern()} note="in a pattern" is_total={true}/>
+      </div>
+      <div class="sum"><Term amount={fates.waited} note="minutes waited"/></div>
+    }
+  </Article>
+}
+
+view Rule(giver: Side, way: GivingWay, fates: Toll) {
+  <p>
+    if desk.is_clear {
+      <Name side={giver}/> " is clear of " <Name side={giver.other()}/> " anyway, so "
+      <strong>"no run needs to give way"</strong> "."
+    } else {
+      <Name side={giver}/> " has {counted(fates.runs(), "run")} in a pattern, and "
+      <strong>"{(fates.held + fates.skipped).with_commas()} would collide"</strong> " with "
+      <Name side={giver.other()}/> ", as in § 6. "
+      if way.wait == 0 {
+        "Such a run may not wait, so it is skipped."
+      } else {
+        "Such a run is held until it can go clear, if that is within {minutes(way.wait)} "
+        "and it ends by the time the next is due. Otherwise it is skipped."
+      }
+    }
+  </p>
+}
+
+// A run that's saved may cost more waiting.
+fn saving(now: Toll, then: Toll) -> Text {
+  (runs, waiting) = (now.skipped - then.skipped, now.waited - then.waited)
+  if runs == 0 { return "{minutes(waiting)} of waiting" }
+  saved = "{counted(runs, "run")} from being skipped"
+  if waiting > 0 { return "{saved}, and {minutes(waiting)} of waiting" }
+  if waiting < 0 { "{saved}, for {minutes(-waiting)} more of waiting" } else { saved }
+}
+
+view BestDelay(giver: Side, fates: Toll) {
+  live best = best_start(desk.jobs, giver, desk.choice.wait)
+
+  start = desk.jobs.job(giver).start
+
+  if @best.delay == 0 {
+    <p>"No delay would save anything, so its start is " <strong>"already best"</strong> "."</p>
+  } else {
+    <p>
+      "Its best delay is " <strong>{minutes(@best.delay)}</strong>
+      ", which saves {saving(fates, @best.toll)}. "
+      "That leaves {@best.toll.skipped.with_commas()} skipped and {minutes(@best.toll.waited)} waited. "
+      "Start it at {moment(start + @best.delay)} instead of {moment(start)}."
+      if start + @best.delay >= week { " {past_day_7}" }
+    </p>
+    <div class="choices">
+      <button class="try" on.click={desk.try_offer(@best)}>"Try the best delay"</button>
+    </div>
+  }
+}

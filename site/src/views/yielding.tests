@@ -1,0 +1,104 @@
+import test_tabs { BrowserTab, css, open_tab }
+import ../reader { all_clear, amounts, figures, open_sync, sentences, verdict }
+
+with test_tabs
+
+const already_best = "No delay would save anything, so its start is already best."
+
+fn longest_is(span: Str) -> Text {
+  "The longest time from one of its starts to the next is {span}."
+}
+
+fn open_example(title: Str, giver: Str, wait: Str) -> BrowserTab {
+  tab = open_tab("/")
+  tab.click(title)
+  tab.type("Who gives way", giver)
+  tab.type("{giver} may wait", wait)
+  tab
+}
+
+expect saving(Toll { skipped: 3, waited: 9 }, Toll { skipped: 1, waited: 8 })
+  == "2 runs from being skipped, and 1 minute of waiting"
+
+test "a job that's chosen to give way gets a seventh article, which a copied link opens too" {
+  tab = open_sync("15,2,14")
+  expect tab.count(css("#article-7")) == 0
+  tab.type("Who gives way", "Sync")
+  expect sentences(tab, 7) == [
+    "Sync has 96 runs in a pattern, and 7 would collide with Backup, as in § 6. "
+      + "Such a run may not wait, so it is skipped.",
+    longest_is("120 minutes"),
+    "Its best delay is 1 minute, which saves 1 run from being skipped. "
+      + "That leaves 6 skipped and 0 minutes waited. Start it at 00:15 instead of 00:14.",
+  ]
+  expect figures(tab, 7)
+    == ["89 on time", "+ 0 held", "+ 7 skipped", "96 in a pattern", "0 minutes waited"]
+  expect tab.count(css("#article-6 tbody tr")) == 7
+
+  tab.click("Copy a link to this working")
+  address = tab.copied() else panic("nothing was copied")
+  other = open_tab("/?{address.cut('?').1 else ""}", browser: "phone")
+  expect other.texts(css(".answer, .prose, .margin")) == tab.texts(css(".answer, .prose, .margin"))
+}
+
+test "the best delay may save waiting, or spend it on a run" {
+  tab = open_sync("15,5,5", way: "b,60")
+  expect amounts(tab, 7) == [90, 1, 5, 96, 10] and sentences(tab, 7)[1] == longest_is("100 minutes")
+  expect sentences(tab, 7)[2].starts_with(
+    "Its best delay is 5 minutes, which saves 5 minutes of waiting. That leaves 5 skipped and 5 minutes waited."
+  )
+  tab.type("Sync first starts", "00:04")
+  expect amounts(tab, 7) == [90, 0, 6, 96, 0]
+  expect sentences(tab, 7)[2]
+    .contains("saves 1 run from being skipped, for 5 minutes more of waiting.")
+
+  tab.click("Try the best delay")
+  expect amounts(tab, 7) == [90, 1, 5, 96, 5] and sentences(tab, 7)[2] == already_best
+  expect tab.texts(css(".answer .trial span")) == ["Sync now first starts at 00:10, not 00:04."]
+  tab.click(css("#article-7 button", text: "Put it back"))
+  expect tab.value("Sync first starts") == "00:04" and tab.value("Sync may wait") == "60 min"
+}
+
+test "the best delay may part the jobs, and then no run needs to give way" {
+  (wait, fates, longest) =
+    each(("29", [11, 0, 1, 12, 0], "1,200 minutes"), ("30", [11, 1, 0, 12, 30], "630 minutes"))
+  tab = open_example("The fourth night", "Vacuum", wait)
+  expect amounts(tab, 7) == fates and sentences(tab, 7)[1] == longest_is(longest)
+  expect sentences(tab, 7)[2].starts_with("Its best delay is 30 minutes,")
+  tab.click("Try the best delay")
+  expect verdict(tab) == all_clear and amounts(tab, 7) == [12, 0, 0, 12, 0]
+  expect sentences(tab, 7) == [
+    "Vacuum is clear of Archive anyway, so no run needs to give way.",
+    longest_is("600 minutes"),
+    already_best,
+  ]
+}
+
+test "the best delay stops short of making another run collide" {
+  tab = open_example("No room for both", "Billing", "10")
+  expect sentences(tab, 7)[2].starts_with(
+    "Its best delay is 1 minute, which saves 1 minute of waiting. That leaves 0 skipped and 6 minutes waited."
+  )
+}
+
+test "a job that would never run has no longest time between starts" {
+  tab = open_tab("/?way=b,60&a=60,40,0,One&b=60,25,0,Two")
+  expect verdict(tab).contains("Two would never run") and amounts(tab, 7) == [0, 0, 1, 1, 0]
+  expect sentences(tab, 7)[1..]
+    == ["Every run is skipped, so it would never run once both have begun.", already_best]
+}
+
+test "no wait helps a job that's due again as soon as it ends" {
+  tab = open_tab("/?way=b,{each(0, 10_080)}&a=10080,600,10079,Archive&b=1,1,0,Poll")
+  expect amounts(tab, 7) == [9480, 0, 600, 10_080, 0]
+  expect sentences(tab, 7)[1] == longest_is("601 minutes")
+}
+
+test "a best delay that passes day 7 is entered as the run before" {
+  tab = open_sync("15,2,10079", way: "b,0")
+  expect sentences(tab, 7)[2]
+    .ends_with("Start it at 00:00 on day 8 instead of 23:59 on day 7. {past_day_7}")
+  tab.click("Try the best delay")
+  expect tab.value("Sync first starts") == "day 7, 23:45" and amounts(tab, 7)[2] == 6
+  expect tab.has_text(css("#article-7 .trial"), "The delay is to 00:00 on day 8.")
+}
