@@ -172,6 +172,7 @@ h2 { margin: 0 0 0.4rem; font-size: 1.2rem; font-variant: small-caps; letter-spa
 .ledger :is(div, table, th, td) { background: none; color: var(--ink); font-size: 1rem }
 .ledger th { border-bottom: 1px solid var(--ink); font-variant: small-caps }
 .ledger td { padding-block: 0.3rem; font-variant-numeric: lining-nums tabular-nums }
+.setbacks .ledger td { white-space: normal }
 .left-out { padding-top: 0.5rem; font-style: italic; break-before: avoid }
 
 .notice { padding: 0.25rem 0.75rem; border: 1px solid; color: var(--red) }

@@ -81,14 +81,15 @@ pub fn band_minutes(tab: BrowserTab, selector: Str, dial: Int) -> List<Int> {
   List.filled_by(swept / 2, at => (halves[0] / 2 + at) % dial)
 }
 
-// The chosen columns of every row in the list, which it pages through to the end.
-pub fn listed_rows(tab: BrowserTab, columns: [Int]) -> List<List<Text>> {
-  cells = columns.map(column => "tbody td:nth-child({column})").join(", ")
+// The chosen columns of every row in an article's list, which it pages through to the end.
+pub fn listed_rows(tab: BrowserTab, columns: [Int], article: Int = 6) -> List<List<Text>> {
+  cells = columns.map(column => "#article-{article} tbody td:nth-child({column})").join(", ")
+  next = css("#article-{article} [aria-label='Next page']")
   var rows = List<List<Text>>()
   loop {
     for row in tab.texts(css(cells)).chunks(columns.size) { rows.push(row) }
 
-    if not tab.is_visible("Next page") or tab.is_disabled("Next page") { return rows }
-    tab.click("Next page")
+    if not tab.is_visible(next) or tab.is_disabled(next) { return rows }
+    tab.click(next)
   }
 }

@@ -1,5 +1,6 @@
 // The held and skipped runs of a job that gives way, and the gaps that they leave.
 import ./giving_way { Fate, GivingWay }
+import ./toll { Toll }
 
 // One held run, or `count` runs that are skipped one after another from `run` on.
 pub data Setback { run: Int, count: Int, fate: Fate }
@@ -21,6 +22,14 @@ pub fn setbacks(way: GivingWay) -> List<Setback> {
 }
 
 fn Setback.is_skipped_until(self, run: Int) -> Bool { @fate is :skipped and @run + @count == run }
+
+pub fn toll_in_list(rows: [Setback]) -> Toll {
+  Toll {
+    held: rows.count(row => row.fate is :held(_)),
+    skipped: rows.sum(row => if row.fate is :skipped { row.count } else { 0 }),
+    waited: rows.sum(row => row.fate.minutes_waited()),
+  }
+}
 
 // The longest time from one real start to the next in the repeating pattern, if any run goes ahead.
 pub fn longest_gap(way: GivingWay) -> Int? {

@@ -4,11 +4,16 @@ import ../rules/giving_way { GivingWay }
 import ../rules/job { week }
 import ../rules/offers { best_start }
 import ../rules/schedule { Side }
-import ../rules/setbacks { longest_gap }
+import ../rules/setbacks { Setback, longest_gap, setbacks, toll_in_list }
 import ../rules/toll { Toll }
-import ../text/words { counted, minutes, moment }
+import ../text/words { counted, minutes, moment, stamp }
+import ./paged_list { PagedList, max_printed }
 import ./print { Article, Name, Term }
 import ./trial { TrialNote, past_day_7 }
+
+const headings = [("number", "No."), ("due", "Due"), ("fate", "Fate"), ("again", "Again at")]
+
+live rows = desk.way.map(setbacks) else []
 
 pub view Yielding() {
   (some(giver), some(way), some(fates)) = (desk.choice.giver, desk.way, desk.fates) else return
@@ -33,6 +38,9 @@ pub view Yielding() {
         <Term amount={way.runs_in_pattern()} note="in a pattern" is_total={true}/>
       </div>
       <div class="sum"><Term amount={fates.waited} note="minutes waited"/></div>
+    }
+    view plate() {
+      if not @rows.is_empty() { <SetbackList way={way}/> }
     }
   </Article>
 }
@@ -84,4 +92,26 @@ view BestDelay(giver: Side, fates: Toll) {
       <button class="try" on.click={desk.try_offer(@best)}>"Try the best delay"</button>
     </div>
   }
+}
+
+view SetbackList(way: GivingWay) {
+  <div class="setbacks">
+    <PagedList rows={@rows} label="Held and skipped runs" headings={headings}>
+      view cell(row, field) {
+        (due, last_due) = (way.job.start_of(row.run), way.job.start_of(row.run + row.count - 1))
+        match (field, row.fate) {
+          ("due", _) if row.count > 1 => "{stamp(due)} to {stamp(last_due)}"
+          ("due", _) => "{stamp(due)}"
+          ("fate", :held(wait)) => "held {words.short_span(wait)}, until {stamp(due + wait)}"
+          ("fate", _) => "{counted(row.count, "run")} skipped"
+          else => "{stamp(due + desk.whole.length)}"
+        }
+      }
+      view unprinted() {
+        rest = toll_in_list(@rows[max_printed..])
+        "{counted(rest.skipped, "run")} skipped, {rest.held.with_commas()} held "
+        "and {minutes(rest.waited)} waited"
+      }
+    </PagedList>
+  </div>
 }

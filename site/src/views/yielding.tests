@@ -9,6 +9,10 @@ fn longest_is(span: Str) -> Text {
   "The longest time from one of its starts to the next is {span}."
 }
 
+fn shown_rows(tab: BrowserTab) -> List<Text> {
+  tab.texts(css("#article-7 td")).chunks(4).map(cells => cells.join(" | "))
+}
+
 fn open_example(title: Str, giver: Str, wait: Str) -> BrowserTab {
   tab = open_tab("/")
   tab.click(title)
@@ -101,4 +105,76 @@ test "a best delay that passes day 7 is entered as the run before" {
   tab.click("Try the best delay")
   expect tab.value("Sync first starts") == "day 7, 23:45" and amounts(tab, 7)[2] == 6
   expect tab.has_text(css("#article-7 .trial"), "The delay is to 00:00 on day 8.")
+}
+
+test "skipped runs share a row, and a held run has its own" {
+  expect shown_rows(open_sync("15,2,14", way: "b,0"))
+    == ["1 | 01:59 to 03:29 | 7 runs skipped | day 2, 01:59"]
+  expect shown_rows(open_sync("15,5,5", way: "b,60")) == [
+    "1 | 02:05 to 03:05 | 5 runs skipped | day 2, 02:05",
+    "2 | 03:20 | held 10 min, until 03:30 | day 2, 03:20",
+  ]
+}
+
+test "each run is listed at its first occurrence, and never as a repeat" {
+  tab = open_sync("15,2,165", way: "b,0")
+  expect amounts(tab, 7) == [90, 0, 6, 96, 0]
+  expect shown_rows(tab) == [
+    "1 | 02:45 to 03:15 | 3 runs skipped | day 2, 02:45",
+    "2 | day 2, 02:00 to day 2, 02:30 | 3 runs skipped | day 3, 02:00",
+  ]
+  tab.type("Who gives way", "Backup")
+  expect shown_rows(tab) == ["1 | 02:00 | 1 run skipped | day 2, 02:00"]
+  expect shown_rows(open_tab("/?way=b,0&a=10080,600,10079,Archive&b=1,1,0,Poll"))
+    == ["1 | day 7, 23:59 to day 8, 09:58 | 600 runs skipped | day 14, 23:59"]
+}
+
+test "a longer wait turns a skipped run into a held one" {
+  (title, giver, wait, row) = each(
+    ("The fourth night", "Vacuum", "29", "day 4, 03:00 | 1 run skipped | day 9, 03:00"),
+    (
+      "The fourth night",
+      "Vacuum",
+      "30",
+      "day 4, 03:00 | held 30 min, until day 4, 03:30 | day 9, 03:00",
+    ),
+    ("No room for both", "Billing", "0", "02:05 | 1 run skipped | 05:05"),
+    ("No room for both", "Billing", "10", "02:05 | held 7 min, until 02:12 | 05:05"),
+  )
+  expect shown_rows(open_example(title, giver, wait)) == ["1 | {row}"]
+}
+
+// Each run of Two comes 2 minutes further into a run of One. So the first 25 of those that collide
+// are skipped, and the other 125 wait for 250 minutes, 248 and so on.
+const long_list = "/?way=b,250&a=400,300,0,One&b=402,1,0,Two"
+
+test "a long list has its own pages, and one that shrinks isn't left on an empty page" {
+  set_time_limit(2m)
+  tab = open_tab(long_list)
+  tab.click(css("#article-7 [aria-label='Next page']"))
+  expect shown_rows(tab).size == 10 and shown_rows(tab)[0].starts_with("11 | ")
+  expect tab.texts(css("#article-6 td:first-child"))[0] == "1"
+  tab.type("Two may wait", "2")
+  expect tab.texts(css("#article-7 td:nth-child(3)"))
+    == ["149 runs skipped", "held 2 min, until day 42, 14:20"]
+  tab.type("Two may wait", "250")
+  expect shown_rows(tab)[0].starts_with("1 | ")
+  tab.type("Who gives way", "neither")
+  expect shown_rows(tab).is_empty()
+}
+
+test "the paper has the choice, the wait and the first 100 rows, and accounts for the rest" {
+  set_time_limit(2m)
+  tab = open_tab(long_list)
+  tab.click(css("#article-7 [aria-label='Next page']"))
+  on_screen = shown_rows(tab)
+  tab.set_printing(true)
+  expect tab.is_visible("Who gives way") and tab.is_visible("Two may wait")
+  expect shown_rows(tab).size == 100 and shown_rows(tab)[0].contains("25 runs skipped")
+  expect amounts(tab, 7) == [50, 125, 25, 200, 15_750]
+  expect tab.texts(css("#article-7 .left-out"))
+    == ["26 more are left out, with 0 runs skipped, 26 held and 702 minutes waited."]
+  expect tab.texts(css("#article-7 button, #article-7 select")).is_empty()
+  tab.set_printing(false)
+  expect shown_rows(tab) == on_screen
 }
