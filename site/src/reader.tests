@@ -1,6 +1,8 @@
 // What the page tests do as its reader.
 import test_tabs { BrowserTab, css, open_tab }
+import ./rules/giving_way { GivingWay }
 import ./rules/job { Job }
+import ./rules/schedule { Side }
 import ./text/reading { read_span, read_start }
 
 // Opens the page, and types each job's interval, length and first start.
@@ -16,6 +18,15 @@ pub fn open_with(backup: [Str], report: [Str]) -> BrowserTab {
 
 pub fn open_jobs(a: Job, b: Job) -> BrowserTab {
   open_tab("/?a={a.interval},{a.length},{a.start},One&b={b.interval},{b.length},{b.start},Two")
+}
+
+// Opens a way of giving way, in which the `giver` is called Giver and the other job Other.
+pub fn open_way(way: GivingWay, giver: Side) -> BrowserTab {
+  (job, other) = (way.job, way.other)
+  open_tab(
+    "/?way={giver.name},{way.wait}&{giver.name}={job.interval},{job.length},{job.start},Giver"
+      + "&{giver.other().name}={other.interval},{other.length},{other.start},Other"
+  )
 }
 
 // Opens the nightly backup and a sync, as in `open_sync("15,2,14", way: "b,0")`.

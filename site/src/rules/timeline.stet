@@ -11,7 +11,7 @@ pub data Span { from: Int, to: Int }
 
 pub fn Span.length(self) -> Int { @to - @from }
 
-fn Span.within(self, other: Span) -> Span? {
+pub fn Span.within(self, other: Span) -> Span? {
   part = Span { from: max(@from, other.from), to: min(@to, other.to) }
   if part.from < part.to { part } else { none }
 }

@@ -27,3 +27,11 @@ figcaption { margin-top: 0.35rem; font-size: 0.92rem; font-style: italic; text-a
 
 .stacked { margin-top: 0.3rem; padding-top: 0.4rem; border-top: 1px solid var(--ink); color: var(--ink) }
 .stacked .lanes { height: 1.8rem }
+
+/* Shapes tell the fates apart: a skipped run is hollow, and a held one trails a line. */
+.real-runs .lanes { height: 3.2rem }
+.skipped .bars { fill: none; stroke: var(--ink); stroke-width: 1; stroke-dasharray: 3 2 }
+.waits { fill: none; stroke: var(--ink); stroke-width: 1.5; vector-effect: non-scaling-stroke }
+.marks { position: relative; height: 1.1rem; color: var(--ink); font-size: 1.1rem; line-height: 1 }
+.marks span { position: absolute; translate: -50% }
+.real-runs b { color: var(--ink); font-style: normal }

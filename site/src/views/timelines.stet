@@ -1,10 +1,14 @@
 // The pictures of the timeline, straight and folded.
 import ../desk
 import ../rules/arcs { Arc, arc_of }
+import ../rules/giving_way { GivingWay }
 import ../rules/pattern { Collision }
+import ../rules/real_runs { PicturedRun, around, runs_pictured }
+import ../rules/schedule { Side }
+import ../rules/setbacks { Setback }
 import ../rules/timeline { Span, both_busy, busy, overview, run_span, strips }
 import ../text/words
-import ./print { if_nobody_gave_way }
+import ./print { Name, if_nobody_gave_way }
 
 const would_collide = " Red is where they would collide {if_nobody_gave_way}."
 
@@ -126,4 +130,64 @@ pub view Meeting(collision: Collision) {
       origin={window.from}
     />
   </Frame>
+}
+
+// The runs as they really go, around the `first` that gives way.
+pub view RealRuns(giver: Side, way: GivingWay, first: Setback) {
+  window = around(way, first)
+  runs = runs_pictured(way, window)
+  (held, skipped) =
+    (runs.filter(run => run.fate is :held(_)), runs.filter(run => run.fate is :skipped))
+  going = runs.filter(run => run.fate is not :skipped)
+  (own, other) = if giver == :a { (Lane.a, Lane.b) } else { (Lane.b, Lane.a) }
+
+  <figure class="real-runs">
+    <div class="ends">
+      <span>{words.stamp(window.from)}</span><span>{words.stamp(window.to)}</span>
+    </div>
+    if giver == :a {
+      <Marks runs={runs} window={window} interval={way.job.interval}/>
+    }
+    <Frame window={window}>
+      <Bars lane={other} spans={busy(way.other, window)} origin={window.from}/>
+      <Bars lane={own} spans={going.map(run => run.span)} origin={window.from}/>
+      <g class="skipped">
+        <Bars lane={own} spans={skipped.map(run => run.span)} origin={window.from}/>
+      </g>
+      <path
+        class="waits"
+        d={
+          held
+            .map(run => "M{run.due - window.from} {own.top + 2}h{run.fate.minutes_waited()}")
+            .join("")
+        }
+      />
+    </Frame>
+    if giver == :b {
+      <Marks runs={runs} window={window} interval={way.job.interval}/>
+    }
+    <figcaption>
+      "The runs as they really go, with "
+      <Name side={:a}/>
+      " above and "
+      <Name side={:b}/>
+      " below."
+      if not skipped.is_empty() { " A skipped run is hollow, and marked\u{a0}" <b>"×"</b> "." }
+      if not held.is_empty() {
+        " A held run has a line from when it was due, and is marked\u{a0}" <b>"→"</b> "."
+      }
+    </figcaption>
+  </figure>
+}
+
+// A bar may be only a hairline, so each held or skipped run also gets a mark of a fixed size.
+view Marks(runs: List<PicturedRun>, window: Span, interval: Int) {
+  <div class="marks" aria-hidden="true">
+    for run in runs if run.fate is not :on_time {
+      middle = F64(run.span.from - window.from) + F64(min(run.span.length(), interval)) / 2.0
+      <span style.left="{100.0 * middle / F64(window.length())}%">
+        if run.fate is :skipped { "×" } else { "→" }
+      </span>
+    }
+  </div>
 }

@@ -1,9 +1,10 @@
 import test_tabs { BrowserTab, css, open_tab }
-import ../reader { open_jobs, open_with }
+import ../reader { open_jobs, open_sync, open_way, open_with }
 import ../rules/job { Job, day, hour }
 import ../rules/model {
   Early, Few, SmallJobs, is_running, slow_collisions, slow_pattern, slow_turn,
 }
+import ../rules/way_model { SmallWay, slow_rows, slow_start }
 import ../text/reading { read_start }
 
 with test_tabs
@@ -151,4 +152,60 @@ test "both pictures show where the first collision begins, however late that is"
   slow = Job { interval: dial * (turns + 1), length: dial, start }
   (a, b) = if is_swapped { (slow, fast) } else { (fast, slow) }
   check_red_in_both(open_jobs(a, b), dial, slow_collisions(a, b)[0].0)
+}
+
+test "the real runs are drawn from the one before the first row to the one after it" {
+  tab = open_sync("15,5,5", way: "b,60")
+  expect tab.texts(css(".real-runs .ends span")) == ["01:50", "03:35"]
+  expect bars(tab, ".real-runs svg > .bars-a") == [(10, 90)]
+  expect bars(tab, ".real-runs svg > .bars-b") == [(0, 5), (100, 5)]
+  expect bars(tab, ".skipped .bars") == [(15, 5), (30, 5), (45, 5), (60, 5), (75, 5)]
+  expect bars(tab, ".waits") == [(90, 10)]
+  expect tab.texts(css(".marks span")).join("") == "×××××→"
+
+  // The arrow is under the middle of the held run.
+  (frame, mark) =
+    (tab.bounding_box(css(".real-runs svg")), tab.bounding_box(css(".marks span:last-child")))
+  expect ((mark.x + mark.width / 2.0 - frame.x) / frame.width * 105.0 - 102.5).abs() < 0.5
+}
+
+test "the real runs are drawn where a walk through the minutes puts them" (
+  small: SmallWay,
+  giver: Side,
+) {
+  set_time_limit(5m)
+  way = small.way()
+  (tab, job) = (open_way(way, giver), way.job)
+  first = slow_rows(way).first() else {
+    expect tab.count(css(".real-runs")) == 0
+    return
+  }
+
+  [from, to] = labels(tab, ".real-runs .ends span") else panic("a picture has two ends")
+  expect from <= first.due[0] < to
+
+  var going = Set<Int>(), skipped = Set<Int>(), waits = List<(Int, Int)>(), marks = ""
+  for due in job.start..to by job.interval {
+    start = slow_start(way, due) else {
+      for minute in due..due + job.length { _ = skipped.add(minute) }
+      marks += "×"
+      continue
+    }
+
+    for minute in start..start + job.length { _ = going.add(minute) }
+    if due < start < to {
+      waits.push((due - from, start - due))
+      marks += "→"
+    }
+  }
+
+  minutes = List.filled_by(to - from, minute => Int(minute))
+  (own, other) = if giver == :a { (Lane.a, Lane.b) } else { (Lane.b, Lane.a) }
+  expect drawn(tab, ".real-runs svg >", other, to - from)
+    == minutes.filter(minute => is_running(way.other, from + minute))
+  expect drawn(tab, ".real-runs svg >", own, to - from)
+    == minutes.filter(minute => going.has(from + minute))
+  expect drawn(tab, ".skipped", own, to - from)
+    == minutes.filter(minute => skipped.has(from + minute))
+  expect bars(tab, ".waits") == waits and tab.texts(css(".marks span")).join("") == marks
 }

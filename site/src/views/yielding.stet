@@ -9,6 +9,7 @@ import ../rules/toll { Toll }
 import ../text/words { counted, minutes, moment, stamp }
 import ./paged_list { PagedList, max_printed }
 import ./print { Article, Name, Term }
+import ./timelines { RealRuns }
 import ./trial { TrialNote, past_day_7 }
 
 const headings = [("number", "No."), ("due", "Due"), ("fate", "Fate"), ("again", "Again at")]
@@ -40,7 +41,10 @@ pub view Yielding() {
       <div class="sum"><Term amount={fates.waited} note="minutes waited"/></div>
     }
     view plate() {
-      if not @rows.is_empty() { <SetbackList way={way}/> }
+      if @rows.first() is some(first) {
+        <RealRuns giver={giver} way={way} first={first}/>
+        <SetbackList way={way}/>
+      }
     }
   </Article>
 }
