@@ -163,6 +163,8 @@ h2 { margin: 0 0 0.4rem; font-size: 1.2rem; font-variant: small-caps; letter-spa
   line-height: 1.35;
 }
 
+.answer .options { margin: 0.6rem 0 0; border-top: 1px dotted var(--faded) }
+.answer .options li { min-height: 3.5rem; margin: 0 }
 .options li + li { border-top: 1px dotted var(--faded) }
 
 .trial { margin-bottom: 0.6rem; padding: 0.25rem 0.75rem; background: #2f623818; font-size: 1rem }

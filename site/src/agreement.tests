@@ -271,7 +271,7 @@ fn check_advised_interval(tab: BrowserTab, jobs: [Job], offered: [(Int, Int)]) {
   }
 
   expect verdict(tab) == "{neither_helps} Run {names[at]} every {minutes(interval)}, and {delay}."
-  expect try_remedy(tab, css(".answer .try"), jobs) == wait.applied_to(changed)
+  expect try_remedy(tab, css(".answer > .try"), jobs) == wait.applied_to(changed)
 }
 
 type Ending = clear | delay | delay_past_day_7 | no_room

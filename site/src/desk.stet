@@ -10,7 +10,7 @@ import ./rules/arcs { shared_arcs }
 import ./rules/fold
 import ./rules/giving_way { way_of }
 import ./rules/job { Wait }
-import ./rules/offers { Offer }
+import ./rules/offers { Offer, offers_for }
 import ./rules/pattern { collisions, pattern_of }
 import ./rules/remedies { Remedy }
 import ./rules/schedule { Schedule, Side }
@@ -39,6 +39,7 @@ pub live advised = advise(@jobs)
 pub live choice = @current.choice
 pub live way = @choice.giver.map(giver => way_of(@jobs, giver, @choice.wait))
 pub live fates = @way.map(toll_of)
+pub live offered = if @way is none { offers_for(@jobs) } else { List<Offer>() }
 
 // The runs collide as they're due, but not as they really go.
 pub live is_averted = @way is not none and not @is_clear

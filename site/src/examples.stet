@@ -37,4 +37,9 @@ pub const all: List<Example> = [
     "Vacuum",
     Job { interval: 10 * hour, length: 25, start: 5 * hour },
   ),
+  example("Giving way", "Backup", Job { interval: day, length: 90, start: 2 * hour }, "Sync", Job {
+    interval: 15,
+    length: 2,
+    start: 14,
+  }),
 ]

@@ -24,4 +24,8 @@ test "each example ends as its title says" {
     "They collide. Start Vacuum 30 minutes later, and they never will.",
     "The first collision is at 03:00 on day 4. They meet once in every 5 days.",
   ]
+  expect answer_to("Giving way") == [
+    "They collide, and no start time can part them. Together the runs must be 77 minutes shorter.",
+    "The first collision is at 02:00. They meet 7 times in every day.",
+  ]
 }

@@ -1,9 +1,10 @@
 import ../desk
+import ../rules/offers { gentlest }
 import ../rules/schedule { Side }
 import ../rules/toll { Toll }
 import ../text/words
 import ./print { Name }
-import ./remedy { no_interval }
+import ./remedy { OfferItem, no_interval }
 import ./trial { DelayButton, TrialNote }
 
 const no_cut = "They collide, and neither a start time nor a cut in whole minutes can part them."
@@ -23,6 +24,9 @@ pub view Answer() {
         "They meet {words.times(desk.listed.size)} in every {words.period(words.span(desk.whole.length))}."
       </p>
       <NextStep/>
+      if gentlest(desk.offered) is some(offer) {
+        <ul class="options"><OfferItem offer={offer} opening="Or let" id="best-offer"/></ul>
+      }
     } else {
       <p class="verdict">
         "They " <strong>"never collide"</strong> ". Leave both start times just as they are."

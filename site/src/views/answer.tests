@@ -7,7 +7,7 @@ test "on a dial of one minute the answer is a new interval, and in a tie the sec
   tab = open_tab("/")
   tab.click("The slow drift")
   expect verdict(tab) == "{neither_helps} Run Cleanup every 60 minutes, and no delay is needed."
-  tab.click(css(".answer .try"))
+  tab.click(css(".answer > .try"))
   expect verdict(tab) == all_clear
   expect tab.texts(css(".answer .trial span")) == ["Cleanup now repeats every 60 minutes, not 61."]
   tab.click(css(".answer button", text: "Put it back"))
@@ -22,7 +22,7 @@ test "the answer takes the interval that changes less, with the delay that it ne
   expect options[1].starts_with("Run Cleanup every 61 minutes")
   expect verdict(tab)
     == "{neither_helps} Run Export every 60 minutes, and start Cleanup 3 minutes later."
-  tab.click(css(".answer .try"))
+  tab.click(css(".answer > .try"))
   expect verdict(tab) == all_clear
   expect tab.texts(css(".answer .trial span")) == [
     "Export now repeats every 60 minutes, not 61.",

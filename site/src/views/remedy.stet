@@ -4,6 +4,7 @@ import ../rules/arcs { arc_of }
 import ../rules/fold { gap, turn }
 import ../rules/job { week }
 import ../rules/leeway { leeway }
+import ../rules/offers { Offer }
 import ../rules/remedies { Remedy, nearest_interval, shortenings }
 import ../rules/schedule { Side }
 import ../text/words { minutes, moment }
@@ -108,6 +109,15 @@ view Shortening() {
       <Options kind="intervals" remedies={@new_intervals}/>
     }
     if desk.advised is :nothing { <p>{no_interval}</p> }
+    if not desk.offered.is_empty() {
+      <p>"Or keep the runs and the intervals, and skip each run that would collide."</p>
+      <ul class="options offers">
+        for offer in desk.offered {
+          <OfferItem offer={offer} opening="Let" id="offer-{offer.giver.name}"/>
+        }
+      </ul>
+    }
+    if desk.trial is some(tried) and tried.entered.choice != tried.chosen { <TrialNote/> }
     view margin() {
       <Term amount={desk.jobs.a.length + desk.jobs.b.length} note="the runs now"/>
       <Term sign="−" amount={-desk.spare} note="to be cut"/>
@@ -121,12 +131,33 @@ view Options(kind: Literal, remedies: List<Remedy>) {
     for at, remedy in remedies key at {
       <li>
         <span id="{kind}-{at}"><Instructions remedy={remedy}/></span>
-        <button class="try" aria-describedby="{kind}-{at}" on.click={desk.try_remedy(remedy)}>
-          "Try it"
-        </button>
+        <TryButton described_by="{kind}-{at}" on.press={desk.try_remedy(remedy)}/>
       </li>
     }
   </ul>
+}
+
+// The options stay after an offer is taken, so the rest of a double click mustn't press one.
+view TryButton(described_by: HtmlName, on.press) {
+  <button
+    class="try"
+    aria-describedby={described_by}
+    on.click={if event.click_count < 2 { on.press() }}
+  >
+    "Try it"
+  </button>
+}
+
+pub view OfferItem(offer: Offer, opening: Str, id: HtmlName) {
+  <li>
+    <span id={id}>
+      "{opening} " <Name side={offer.giver}/> " give way"
+      if offer.delay == 0 { " with no delay" } else { " and start {minutes(offer.delay)} later" }
+      ", skipping {offer.toll.skipped.with_commas()} of its {offer.toll.runs().with_commas()} runs "
+      "in a pattern."
+    </span>
+    <TryButton described_by={id} on.press={desk.try_offer(offer)}/>
+  </li>
 }
 
 view Instructions(remedy: Remedy) {

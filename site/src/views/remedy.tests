@@ -68,7 +68,7 @@ test "the note of a remedy gives the delayed start, even where it's past day 7" 
 
 test "each cut and each new interval does what it says" {
   tab = open_with(["60", "12", "0:00"], ["45", "9", "0:20"])
-  expect tab.texts(css(".options span")) == [
+  expect tab.texts(css(".cuts span, .intervals span")) == [
     "Cut Backup to 8 minutes. Cut Report to 7 minutes. Start Report 3 minutes later.",
     "Cut Backup to 6 minutes. Start Report 1 minute later.",
     "Cut Report to 3 minutes. Start Report 7 minutes later.",

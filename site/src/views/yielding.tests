@@ -178,3 +178,55 @@ test "the paper has the choice, the wait and the first 100 rows, and accounts fo
   tab.set_printing(false)
   expect shown_rows(tab) == on_screen
 }
+
+test "the sixth example offers to let the sync give way, which is tried and taken back" {
+  tab = open_tab("/")
+  tab.click(css("nav a", text: "Giving way"))
+  offer = "Sync give way and start 1 minute later, skipping 6 of its 96 runs in a pattern."
+  expect verdict(tab).ends_with("77 minutes shorter.")
+  expect tab.texts(css("#best-offer, .offers span")) == ["Or let {offer}", "Let {offer}"]
+
+  (place, id) = each((".answer", "best-offer"), ("#article-5", "offer-b"))
+  tab.click(css("#{id} + button"))
+  expect verdict(tab) == "They never collide, so long as Sync gives way."
+  expect tab.texts(css("{place} .trial span"))
+    == ["Sync now gives way, where neither did.", "Sync now first starts at 00:15, not 00:14."]
+  expect shown_rows(tab) == ["1 | 02:00 to 03:15 | 6 runs skipped | day 2, 02:00"]
+  expect sentences(tab, 7)[1..] == [longest_is("105 minutes"), already_best]
+  expect tab.count(css("#best-offer, .offers")) == 0
+
+  tab.click(css("{place} button", text: "Put it back"))
+  expect tab.value("Sync first starts") == "00:14" and tab.value("Who gives way") == "neither"
+}
+
+test "both jobs may be offered, and the answer takes the smaller share" {
+  tab = open_tab("/")
+  tab.click("No room for both")
+  expect tab.texts(css("#best-offer, .offers span")) == [
+    "Or let Billing give way with no delay, skipping 1 of its 4 runs in a pattern.",
+    "Let Sync give way with no delay, skipping 1 of its 3 runs in a pattern.",
+    "Let Billing give way with no delay, skipping 1 of its 4 runs in a pattern.",
+  ]
+}
+
+test "neither job is offered if each would lose all its runs" {
+  expect open_tab("/?a=60,40,0,One&b=60,25,0,Two").count(css("#best-offer, .offers")) == 0
+}
+
+test "an offer has no waiting, and putting it back restores a wait from before" {
+  tab = open_sync("15,5,10", way: "neither,60")
+  tab.click(css("#offer-b + button"))
+  expect tab.value("Sync may wait") == "0 min" and amounts(tab, 7) == [90, 0, 6, 96, 0]
+  expect tab.texts(css(".answer .trial span"))
+    == ["Sync now gives way, where neither did.", "Sync now may wait 0 minutes, not 60."]
+  tab.click(css(".answer button", text: "Put it back"))
+  expect tab.value("A job that gives way may wait") == "60 min"
+}
+
+test "a double click takes an offer, and presses nothing that moves under it" {
+  set_time_limit(2m)
+  tab = open_tab("/?a=60,12,0,Sync&b=45,9,35,Billing")
+  (id, giver) = each(("best-offer", "b"), ("offer-a", "a"), ("offer-b", "b"))
+  tab.double_click(css("#{id} + button"))
+  expect tab.address() == "/?way={giver},0&a=60,12,0,Sync&b=45,9,35,Billing&end"
+}
