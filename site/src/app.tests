@@ -138,3 +138,19 @@ test "every figure in a margin is clear of its note, and in line with the rest o
     }
   }
 }
+
+test "the longest lists of § 7 and the offers fit a phone and the paper, with the longest names" {
+  set_time_limit(120s)
+  (way, a, b) = each(
+    ("b,5000", "10080,10078,0", "10079,1,10079"),
+    ("a,10080", "10080,10080,0", "10079,10080,10079"),
+    ("a,10080", "10080,1,0", "10079,20,10020"),
+    ("neither,0", "10080,5000,0", "10079,5000,10079"),
+  )
+  tab = open_tab("/?way={way}&a={a},{"W".repeat(24)}&b={b},{"M".repeat(24)}")
+  for (width, is_printing) in [(360, false), (480, true), (700, true)] {
+    tab.set_printing(is_printing)
+    tab.resize(width, 800)
+    expect not tab.overflows_horizontally(css("html, .margin, .figure, .setbacks div:has(> table)"))
+  }
+}

@@ -87,3 +87,13 @@ test "Page Up and Page Down move an arc ten minutes, even over the end of the we
   tab.press_in("Arc of Report", "PageDown")
   expect tab.value("Report first starts") == "day 7, 23:55" and verdict(tab) == all_clear
 }
+
+test "dragging an arc reworks who is skipped as it goes" {
+  tab = open_tab("/?way=b,0&a=1440,90,120,Backup&b=15,2,14,Sync")
+  tab.point_at(face(), 0.0, -102.0)  // Minute 0.
+  tab.pointer_down()
+  tab.point_at(face(), 41.5, -93.2)  // Minute 1.
+  expect tab.value("Sync first starts") == "00:15"
+    and tab.has_text(css(".answer"), ": 6 are skipped")
+  expect tab.texts(css("#article-7 td:nth-child(2)")) == ["02:00 to 03:15"]
+}

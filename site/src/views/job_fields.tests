@@ -75,3 +75,10 @@ test "a wait may be from nothing to a week" {
   tab.press("tab")
   expect tab.value("Two may wait") == kept
 }
+
+test "the wait's slider skips no stop either" {
+  (key, expected) = each(("left", "60 min"), ("right", "65 min"))
+  tab = open_tab("/?way=b,61&a=60,5,0,One&b=60,5,0,Two")
+  tab.press_in("Two may wait, slider", key)
+  expect tab.value("Two may wait") == expected
+}
