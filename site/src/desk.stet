@@ -17,7 +17,8 @@ import ./rules/schedule { Schedule, Side }
 import ./rules/tally { minutes_in_list, minutes_on_dial }
 import ./rules/toll { toll_of }
 
-live linked = link.read(router.query("a") else "", router.query("b") else "", way: router.query("way"))
+live linked =
+  link.read(router.query("a") else "", router.query("b") else "", way: router.query("way"))
 
 pub live is_link_damaged =
   @linked is none and ["a", "b", "way"].any(name => router.query(name) is not none)
@@ -57,7 +58,9 @@ fn reschedule(schedule: Schedule, chosen: Choice, control: Str = "") {
 
 pub fn set_giver(giver: Side?) { reschedule(@jobs, Choice { ..@choice, giver }) }
 
-pub fn set_wait(wait: Wait) { reschedule(@jobs, Choice { ..@choice, wait }, control: "wait") }
+pub fn set_wait(wait: Wait) {
+  reschedule(@jobs, Choice { ..@choice, wait }, control: "wait")
+}
 
 pub fn set_amount(side: Side, which: Quantity, amount: Int) {
   changed = which.set_in(@jobs.job(side), amount)
@@ -69,8 +72,8 @@ pub fn nudge(side: Side, minutes: Int) {
   set_amount(side, :start, @jobs.job(side).moved(minutes).start)
 }
 
-// A remedy that was tried on the problem `entered`, and left the jobs `after` and the choice `chosen`.
-// It advised that the `delayed` job first start at `start`, which may be past day 7.
+// A remedy that was tried on the problem `entered`, and left the jobs `after` and the choice
+// `chosen`. It advised that the `delayed` job first start at `start`, which may be past day 7.
 pub data Trial { entered: Problem, after: Schedule, chosen: Choice, delayed: Side, start: Int }
 
 var last_trial: Trial? = none
@@ -88,10 +91,17 @@ fn begin_trial(after: Schedule, chosen: Choice, delayed: Side, delay: Int) {
   reschedule(after, chosen)
 }
 
-pub fn try_remedy(remedy: Remedy) { begin_trial(remedy.after, @choice, remedy.delayed, remedy.delay) }
+pub fn try_remedy(remedy: Remedy) {
+  begin_trial(remedy.after, @choice, remedy.delayed, remedy.delay)
+}
 
 pub fn try_offer(offer: Offer) {
-  begin_trial(offer.after, Choice { giver: offer.giver, wait: offer.wait }, offer.giver, offer.delay)
+  begin_trial(
+    offer.after,
+    Choice { giver: offer.giver, wait: offer.wait },
+    offer.giver,
+    offer.delay,
+  )
 }
 
 pub fn undo_remedy() {

@@ -16,7 +16,12 @@ pub fn Choice.giver_name(self) -> Text {
 }
 
 // Everything that the reader has entered. The names are as she typed them.
-pub data Problem { a_name: JobName, b_name: JobName, schedule: Schedule, choice: Choice = Choice {} }
+pub data Problem {
+  a_name: JobName,
+  b_name: JobName,
+  schedule: Schedule,
+  choice: Choice = Choice {},
+}
 
 pub fn Problem.typed_name(self, side: Side) -> Text {
   if side == :a { @a_name } else { @b_name }

@@ -4,9 +4,9 @@ import ./text/reading
 import ./text/words
 
 pub table Quantity | field: Field {
-  interval | :interval
-  length | :length
-  start | :start
+  interval         | :interval
+  length           | :length
+  start            | :start
 }
 
 pub fn Quantity.of_job(self, job: Job) -> Int {
@@ -27,10 +27,10 @@ pub fn Quantity.set_in(self, job: Job, amount: Int) -> Job {
 
 // A kind of figure that can be entered.
 pub table Field | label: Str      | hint: Str {
-  interval         | "repeats every" | "Write 45 or 1 h 30, from a minute to a week."
-  length           | "runs for"      | "Write 45 or 1 h 30, from a minute to a week."
-  start            | "first starts"  | "Write 14:30 or day 2, 14:30, up to day 7."
-  wait | "may wait" | "Write 45 or 1 h 30, from 0 to a week."
+  interval      | "repeats every" | "Write 45 or 1 h 30, from a minute to a week."
+  length        | "runs for"      | "Write 45 or 1 h 30, from a minute to a week."
+  start         | "first starts"  | "Write 14:30 or day 2, 14:30, up to day 7."
+  wait          | "may wait"      | "Write 45 or 1 h 30, from 0 to a week."
 }
 
 pub fn Field.read(self, typed: Str) -> Int? {
@@ -64,7 +64,9 @@ const interval_stops =
 
 const length_stops = graduate(1, [(1, hour), (5, 2 * hour), (30, 6 * hour), (6 * hour, day)])
 const start_stops = graduate(0, [(1, hour), (5, 3 * hour), (30, day), (day, week - day)])
-const wait_stops = graduate(0, [(1, 30), (5, 2 * hour), (30, 6 * hour), (6 * hour, day), (day, week)])
+
+const wait_stops =
+  graduate(0, [(1, 30), (5, 2 * hour), (30, 6 * hour), (6 * hour, day), (day, week)])
 
 pub fn Field.stops(self) -> [Int] {
   match self {

@@ -15,7 +15,10 @@ pub fn around(way: GivingWay, row: Setback) -> Span {
   (job, other) = (way.job, way.other)
   due = job.start_of(row.run)
   past_row = job.start_of(row.run + row.count) + max(job.interval, job.length)
-  limit = min(due + max_runs_marked * job.interval, max(due, other.start) + max_others_after * other.interval)
+  limit = min(
+    due + max_runs_marked * job.interval,
+    max(due, other.start) + max_others_after * other.interval,
+  )
   Span {
     from: max(0, due - min(job.interval, max_others_before * other.interval)),
     to: min(past_row, limit),

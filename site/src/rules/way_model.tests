@@ -55,15 +55,20 @@ pub fn slow_toll(way: GivingWay) -> Toll {
 // A start that would pass day 7 is entered as the run before.
 pub fn slow_delayed(way: GivingWay, delay: Int) -> GivingWay {
   start = way.job.start + delay
-  GivingWay { ..way, job: Job { ..way.job, start: if start < week { start } else { start - way.job.interval } } }
+  GivingWay {
+    ..way,
+    job: Job { ..way.job, start: if start < week { start } else { start - way.job.interval } },
+  }
 }
 
 // After the job's whole interval, every position has been tried.
 pub fn slow_best_delay(way: GivingWay) -> Int {
-  List.filled_by(way.job.interval, delay => {
-    toll = slow_toll(slow_delayed(way, delay))
-    (toll.skipped, toll.waited, Int(delay))
-  }).sorted()[0].2
+  List
+    .filled_by(way.job.interval, delay => {
+      toll = slow_toll(slow_delayed(way, delay))
+      (toll.skipped, toll.waited, Int(delay))
+    })
+    .sorted()[0].2
 }
 
 // When each of a row's runs is due, and its wait if it's a held one.

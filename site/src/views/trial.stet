@@ -36,7 +36,8 @@ pub view TrialNote() {
         <span><Name side={side}/> " now {change_text(:wait, earlier.wait, chosen.wait)}. "</span>
       }
       for which in Quantity.all {
-        (was, now) = (which.of_job(trial.entered.schedule.job(side)), which.of_job(desk.jobs.job(side)))
+        (was, now) =
+          (which.of_job(trial.entered.schedule.job(side)), which.of_job(desk.jobs.job(side)))
         if was != now {
           <span><Name side={side}/> " now {change_text(which.field, was, now)}. "</span>
         }
