@@ -1,5 +1,6 @@
 // What becomes of each run of a job that gives way to the other.
-import ./job { Job, Wait }
+import ./fold_lemmas { whole_turns }
+import ./job { Job, Runs, Wait, begins, collide, ends }
 import ./pattern { pattern_of }
 import ./schedule { Schedule, Side }
 
@@ -20,7 +21,31 @@ pub fn Fate.minutes_waited(self) -> Int {
   if self is :held(minutes) { minutes } else { 0 }
 }
 
+// Whether a run would collide with any of the other job's, if it were held for `minutes`.
+pub spec fn would_collide(way: GivingWay, run: Int, minutes: Int) -> Bool {
+  any runs: Runs { runs.j == run and collide(way.other, way.job, runs, minutes) }
+}
+
+spec fn may_be_held(way: GivingWay, run: Int, minutes: Int) -> Bool {
+  0 <= minutes <= way.wait and ends(way.job, run) + minutes <= begins(way.job, run + 1)
+}
+
 pub fn GivingWay.fate(self, run: Int) -> Fate {
+  require run >= 0
+  claim (result is :on_time) == not would_collide(self, run, 0)
+  claim if result is :held(minutes) {
+    minutes >= 1
+      and may_be_held(self, run, minutes)
+      and not would_collide(self, run, minutes)
+      and every less in 0..minutes { would_collide(self, run, less) }
+  }
+
+  claim if result is :skipped {
+    every minutes: Int {
+      if may_be_held(self, run, minutes) { would_collide(self, run, minutes) }
+    }
+  }
+
   due = @job.start_of(run)
   next = @other.runs_ended_by(due)
   if due + @job.length <= @other.start_of(next) { return :on_time }
@@ -28,6 +53,15 @@ pub fn GivingWay.fate(self, run: Int) -> Fate {
   // The other job's rests are all alike, so a run that doesn't fit in this one fits in none.
   minutes = @other.end_of(next) - due
   fits = @other.length + @job.length <= @other.interval
+  prove every less in 0..minutes { would_collide(self, run, less) } by {
+    prove collide(@other, @job, Runs { i: next, j: run }, less)
+  }
+
+  prove every tried in minutes..=@wait { fits or would_collide(self, run, tried) } by {
+    going = (due + tried - ends(@other, 0)) / @other.interval + 1
+    prove fits or collide(@other, @job, Runs { i: going, j: run }, tried)
+  }
+
   if fits and minutes <= @wait and minutes + @job.length <= @job.interval {
     :held(minutes)
   } else {
@@ -37,6 +71,13 @@ pub fn GivingWay.fate(self, run: Int) -> Fate {
 
 // When a run really starts, if it goes ahead.
 pub fn GivingWay.real_start(self, run: Int) -> Int? {
+  require run >= 0
+
+  // A run that goes ahead never starts early, and collides with no run of the other job.
+  claim if result is some(start) {
+    start >= begins(@job, run) and not would_collide(self, run, start - begins(@job, run))
+  }
+
   fate = @fate(run)
   if fate is :skipped { none } else { @job.start_of(run) + fate.minutes_waited() }
 }
@@ -45,3 +86,46 @@ pub fn GivingWay.real_start(self, run: Int) -> Int? {
 pub fn GivingWay.first_run(self) -> Int { @job.runs_ended_by(@other.start) }
 
 pub fn GivingWay.runs_in_pattern(self) -> Int { pattern_of(@job, @other).a_runs }
+
+pub proof fn early_runs_are_on_time(way: GivingWay, run: Int) {
+  require 0 <= run < way.first_run()
+  claim way.fate(run) is :on_time
+}
+
+pub proof fn fates_repeat(way: GivingWay, run: Int, later: Int, patterns: Int) {
+  require way.first_run() <= run <= later and later == run + patterns * way.runs_in_pattern()
+  claim way.fate(later) == way.fate(run)
+
+  pattern = pattern_of(way.job, way.other)
+  phase_decides(way, run)
+  phase_decides(way, later)
+  multiply_both_sides(
+    pattern.a_runs * way.job.interval,
+    pattern.b_runs * way.other.interval,
+    patterns,
+  )
+  whole_turns(
+    begins(way.job, run) - ends(way.other, 0),
+    patterns * pattern.b_runs,
+    way.other.interval,
+  )
+}
+
+// The fate of a run that's due at `due`, if the other job had always been running. It goes by how
+// long ago that job last ended.
+pub spec fn steady_fate(way: GivingWay, due: Int) -> Fate {
+  (job, other) = (way.job, way.other)
+  phase = (due - ends(other, 0)).floor_mod(other.interval)
+  (rest, minutes) = (other.interval - other.length, other.interval - phase)
+  if phase + job.length <= rest { return :on_time }
+  if job.length <= rest and minutes <= min(way.wait, job.interval - job.length) {
+    :held(minutes)
+  } else {
+    :skipped
+  }
+}
+
+pub proof fn phase_decides(way: GivingWay, run: Int) {
+  require run >= way.first_run()
+  claim way.fate(run) == steady_fate(way, begins(way.job, run))
+}
