@@ -8,6 +8,10 @@ import ./schedule { Schedule, Side }
 pub data GivingWay { job: Job, other: Job, wait: Wait }
 
 pub fn way_of(schedule: Schedule, giver: Side, wait: Wait) -> GivingWay {
+  claim result.wait == wait
+  claim (result.job, result.other)
+    == if giver == :a { (schedule.a, schedule.b) } else { (schedule.b, schedule.a) }
+
   GivingWay { job: schedule.job(giver), other: schedule.job(giver.other()), wait }
 }
 
