@@ -1,5 +1,6 @@
 // What § 7 pictures: the runs of a job that gives way, as they really go.
 import ./giving_way { Fate, GivingWay }
+import ./job { begins, ends }
 import ./setbacks { Setback }
 import ./timeline { Span }
 
@@ -12,6 +13,12 @@ const max_others_after = 60
 
 // From the run before a row to the run after it, or as much of that as can be made out.
 pub fn around(way: GivingWay, row: Setback) -> Span {
+  // The picture holds the minute when the row is due, and all of a held run.
+  claim if row.run >= 0 and row.count >= 1 {
+    result.from <= begins(way.job, row.run) < result.to
+      and if way.fate(row.run) is :held(minutes) { ends(way.job, row.run) + minutes <= result.to }
+  }
+
   (job, other) = (way.job, way.other)
   due = job.start_of(row.run)
   past_row = job.start_of(row.run + row.count) + max(job.interval, job.length)
