@@ -57,6 +57,8 @@ pub fn GivingWay.fate(self, run: Int) -> Fate {
   // The other job's rests are all alike, so a run that doesn't fit in this one fits in none.
   minutes = @other.end_of(next) - due
   fits = @other.length + @job.length <= @other.interval
+
+  // It collides with the `next` run until that ends, and if it doesn't fit, with each later one.
   prove every less in 0..minutes { would_collide(self, run, less) } by {
     prove collide(@other, @job, Runs { i: next, j: run }, less)
   }
@@ -103,11 +105,6 @@ pub proof fn fates_repeat(way: GivingWay, run: Int, later: Int, patterns: Int) {
   pattern = pattern_of(way.job, way.other)
   phase_decides(way, run)
   phase_decides(way, later)
-  multiply_both_sides(
-    pattern.a_runs * way.job.interval,
-    pattern.b_runs * way.other.interval,
-    patterns,
-  )
   whole_turns(
     begins(way.job, run) - ends(way.other, 0),
     patterns * pattern.b_runs,
