@@ -12,14 +12,21 @@ pub fn Toll.runs(self) -> Int { @on_time + @held + @skipped }
 
 pub fn Toll.skips_all(self) -> Bool { @skipped == @runs() }
 
+spec fn wait_of(way: GivingWay, run: Int) -> Int {
+  match way.fate(run) {
+    :held(minutes) => minutes
+    :on_time | :skipped => 0
+  }
+}
+
 pub fn toll_of(way: GivingWay) -> Toll {
   claim never panics
   claim terminates
   spec runs = range_list(way.first_run(), way.first_run() + way.runs_in_pattern())
-  claim result.runs() == way.runs_in_pattern()
+  claim result.on_time + result.held + result.skipped == way.runs_in_pattern()
   claim result.held == runs.count(run => way.fate(run) is :held(_))
   claim result.skipped == runs.count(run => way.fate(run) is :skipped)
-  claim result.waited == runs.sum(run => way.fate(run).minutes_waited())
+  claim result.waited == runs.sum(run => wait_of(way, run))
   claim (result.skipped, result.waited) == pattern_cost(way, begins(way.job, way.first_run()))
 
   first = way.first_run()
@@ -29,7 +36,7 @@ pub fn toll_of(way: GivingWay) -> Toll {
     invariant 0 <= toll.waited <= toll.held * week
     invariant toll.held == range_list(first, run).count(done => way.fate(done) is :held(_))
     invariant toll.skipped == range_list(first, run).count(done => way.fate(done) is :skipped)
-    invariant toll.waited == range_list(first, run).sum(done => way.fate(done).minutes_waited())
+    invariant toll.waited == range_list(first, run).sum(done => wait_of(way, done))
     invariant (toll.skipped, toll.waited) == cost(way, begins(way.job, first), run - first)
 
     proof phase_decides(way, run)
