@@ -2,12 +2,14 @@
 
 A worked calculator for two repeating batch jobs, set like a page of an old arithmetic book. It
 shows when they collide and why, and gives the smallest delay that parts them. If no delay can, it
-says how much shorter the runs must be, or which nearby interval would make room.
+says how much shorter the runs must be, or which nearby interval would make room. Or one job can give
+way to the other, and the page works out which of its runs are held or skipped.
 
-Enter how often each job repeats, how long it runs and when it first starts, or take one of the five
-examples. Type (`90`, `1h30`, `day 2, 04:30`), drag a slider, or drag an arc on the dial. The arrow
-keys move an arc by a minute, and Escape gives up a drag or a typed figure. Each remedy has a button
-that tries it. The problem is kept in the address, so a link shares it and Back undoes a change.
+Enter how often each job repeats, how long it runs and when it first starts, or take one of the six
+examples. Below the jobs, choose who gives way and how long it may wait. Type (`90`, `1h30`,
+`day 2, 04:30`, `04:30 on day 2`), drag a slider, or drag an arc on the dial. The arrow keys move an
+arc by a minute, and Escape gives up a drag or a typed figure. Each remedy has a button that tries
+it. The problem is kept in the address, so a link shares it and Back undoes a change.
 
 It's written in Stet and needs no server. Stet's pages are experimental, and this one has only been
 tried in Chromium.
@@ -90,10 +92,29 @@ The owner has also decided these:
 - Working out the list, the shared arcs, the remedies, the advice and the overruns always ends, without
   a panic.
 
+And when a job gives way, with any wait:
+
+- Each run has the fate that the rule gives it, and none that goes ahead collides with the other job.
+- Runs that are over before the other job begins are on time, and from then on the fates repeat in
+  every pattern. The counts of one pattern's fates are right and add up to its runs, and the minutes
+  waited are right.
+- § 7's rows have each held or skipped run of that first pattern once, in order and with its fate, and
+  no other run. Those that are skipped one after another share a row.
+- Each run in § 7 has a collision in § 6, and each collision in § 6 is of a run in § 7 or its repeat.
+  There are no rows just when the dial is clear.
+- No delay is better than the best one, and no smaller one is as good. It changes only that job's
+  first start, and what it's said to leave is what the job then has.
+- A job is offered just when no start time would part the jobs, and it would keep some of its runs.
+  The offer has no waiting and the best delay.
+- Given the first row, the stretch that's chosen for § 7's picture holds the minute when it's due, and
+  all of its run if that's held.
+- Working out the counts, the rows, the best delay and the offers always ends, without a panic.
+
 The proofs stop at what the functions in site/src/rules return. That a view calls them with the right
 jobs, and shows what it gets, is only tested. Moving an arc, adding up the minutes and working out a
-timeline aren't proved free of panics. The limits on an interval, a run and a start are part of their
-types, and are checked at run time wherever they aren't proved.
+timeline aren't proved free of panics, and nothing is proved of the fate of a run whose minute is too
+large for 64 bits. The limits on an interval, a run, a start and a wait are part of their types, and
+are checked at run time wherever they aren't proved.
 
 **Only tested:**
 
@@ -101,6 +122,10 @@ types, and are checked at run time wherever they aren't proved.
   tests compare them with answers worked by hand. site/src/agreement.tests also compares the page with
   a walk through the minutes of generated jobs, from tiny ones to weekly ones that wait past day 7. It
   measures the arcs, reads every row and presses every remedy.
+- § 7 and the offers as they're shown. site/src/way_agreement.tests compares them with a walk through
+  the minutes of small generated jobs and some daily and weekly ones, and presses their buttons.
+- The longest time between starts, which of two offers the answer takes, and which runs § 7 draws.
+  Each is compared with such a walk.
 - Which minute the other pictures are given, and how any bars are drawn. The pictures are read
   back for small generated jobs, and the first collision is looked for in both when it's weeks away.
   The list's "Again at" and its pictures are only read back for chosen jobs.
@@ -125,13 +150,22 @@ Where a printed page breaks isn't tested.
   work out how much too long the runs are. If no new interval for either job alone will do, the answer
   and § 5 say so, and have no button.
 - A job may outlast its own interval. The page warns of it, and counts only collisions between the
-  two jobs, one for each pair of runs.
+  two jobs, one for each pair of runs. If it gives way, a run that misses the other job is on time,
+  and none can be held.
+- While neither job gives way, the wait's field is disabled, and keeps its figure for the next choice.
+- § 7 lists one pattern, from the first run that's still going or yet to come when the other job
+  begins. Skips at its two ends have separate rows, but the longest time between starts spans both.
+- § 7 counts runs and § 6 counts collisions, so § 6 has more if one run meets several.
+- A remedy's note goes when the jobs, the choice or the wait next change.
 - A printed list starts at its first row, whatever the screen shows, and has no paging controls. After
   100 rows it says how many collisions are left out, and their minutes, so that it still adds up.
+  § 7 gives the runs skipped and held and the minutes waited in the rows that it leaves out.
 - A name is cut at 24 characters. A blank one is read as "Job A" or "Job B", and two that differ only
   in what doesn't show get those letters after them.
-- A link that has lost any of its figures opens the first example, and says so.
-- A comma in an interval or a run may only set off thousands, so `1,440` is read and `1,5` isn't.
+- A link that has lost any of its figures opens the first example, and says so. One with no choice in
+  it means that neither job gives way.
+- A comma in an interval, a run or a wait may only set off thousands, so `1,440` is read and `1,5`
+  isn't.
 - A figure that can't be read is dropped when its field is left.
 - Changes in a row to one figure are a single step for Back, until the pointer is next pressed.
 
@@ -140,9 +174,10 @@ Where a printed page breaks isn't tested.
 In site/src, rules/ has the arithmetic and its proofs, text/ reads and writes times, desk.stet has
 the state, and views/ draws the page.
 
-The page uses Stet's look, extra/data_table for the collisions, and toasts. It leaves these parts:
+The page uses Stet's look, extra/data_table for the two lists, and toasts. It leaves these parts:
 
 - widgets/tabs, since the examples are links, and none is selected once a number is changed.
+- widgets/menus and widgets/combobox, since who gives way is three plain options in a select.
 - extra/undo, since the browser's history does that job.
 - A toast's Undo button, since the note of what a remedy changed has to stay while it's copied to a
   scheduler, and go as soon as the jobs change again.
