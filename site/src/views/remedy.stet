@@ -110,7 +110,7 @@ view Shortening() {
     }
     if desk.advised is :nothing { <p>{no_interval}</p> }
     if not desk.offered.is_empty() {
-      <p>"Or keep the runs and the intervals, and skip each run that would collide."</p>
+      <p>"Or let one job give way, and skip each of its runs that meets the other."</p>
       <ul class="options offers">
         for offer in desk.offered {
           <OfferItem offer={offer} opening="Let" id="offer-{offer.giver.name}"/>
