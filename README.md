@@ -19,6 +19,15 @@ tried in Chromium.
     stet test           # runs the tests, some of them in Chromium
     stet release        # writes the site to site/dist
 
+## An open question
+
+Rounding a start up to a five-minute mark can take a job past a narrow gap, and into the other job.
+With One every 60 minutes for 16 from 00:00, and Two every 60 for 42 from 00:05, Two is clear from
+00:16 to 00:18, and collides at 00:20. Offering that would break rules 2 and 4 below, so the page
+warns against it, and gives it no button. Where the dial isn't a multiple of five minutes, some later
+mark is always clear. Should the page offer that one? For now it doesn't, since that's no longer the
+smallest delay rounded up.
+
 ## The rules that it keeps
 
 1. The dial, the working and the listed collisions always agree, on paper as on screen.
@@ -30,6 +39,8 @@ tried in Chromium.
 6. When a job gives way, no run that goes ahead ever collides with the other job, and each has the
    fate that the rule below gives it.
 7. The held and skipped runs are exactly those that would collide, so § 7 agrees with the dial and § 6.
+8. A round start is on a five-minute mark, and is never earlier than the start that the smallest delay
+   gives. Its button changes only that job's first start.
 
 The third is part of the definition of a collision, in site/src/rules/job.stet. The proofs go by
 that definition, which compares two runs and knows nothing of dials.
@@ -52,8 +63,12 @@ The owner has also decided these:
 - When the arcs can't fit and nobody gives way, § 5 offers to let each job give way, with no waiting
   and its best delay, unless it would lose all its runs. The answer adds the offer that skips the
   smaller share of its job's runs, and in a tie the second job's.
-- "Put it back" restores all that a button changed. A delay, a cut or a new interval leaves the choice
-  of who gives way, and the wait, alone.
+- A **round start** is the start that a job's smallest delay gives, rounded up to a time whose minutes
+  end in 0 or 5. § 5 offers each job's, and the answer that of the job that it delays. A start that's
+  already on a mark gets no second offer. The cuts, the new intervals, the offers to give way and § 7's
+  best delay aren't rounded.
+- "Put it back" restores all that a button changed. A delay, a round start, a cut or a new interval
+  leaves the choice of who gives way, and the wait, alone.
 
 **Proved,** for any two jobs that the page accepts and all their runs, however late:
 
@@ -146,6 +161,8 @@ Where a printed page breaks isn't tested.
 - Either job may be delayed. The answer gives the shorter wait, and in a tie the second job waits.
 - If a drag or a delay would take a first start outside days 1 to 7, the job's nearest run within
   them becomes its first. So dragging a 90-minute job back from 00:00 gives 01:29.
+- A round start past day 7 is entered like any other delay, so what's entered is off the marks if the
+  interval isn't a multiple of five minutes.
 - No run is cut to less than a minute, so a dial of one minute has no cut to try. § 4 and § 5 still
   work out how much too long the runs are. If no new interval for either job alone will do, the answer
   and § 5 say so, and have no button.
