@@ -112,12 +112,12 @@ pub proof fn whole_turns(time: Int, laps: Int, turn: Int) {
   claim (time + laps * turn).floor_mod(turn) == time.floor_mod(turn)
 }
 
-// A delayed job stays clear whichever of its runs is taken to be the first.
+// A delayed job stays clear, or doesn't, whichever of its runs is taken to be the first.
 pub proof fn same_timetable(a: Job, b: Job, moved: Job, turn: Int, delay: Int) {
-  require is_greatest_measure(turn, a.interval, b.interval) and stay_clear(a, b, delay)
+  require is_greatest_measure(turn, a.interval, b.interval)
   require moved.interval == b.interval and moved.length == b.length
   require (moved.start - b.start - delay) % b.interval == 0
-  claim stay_clear(a, moved, 0)
+  claim stay_clear(a, moved, 0) == stay_clear(a, b, delay)
 
   // The dial decides both cases, and they differ by whole turns.
   dial_decides(a, b, turn, delay)

@@ -82,15 +82,25 @@ fn starts_during(job: Job, other: Job, delay: Int) -> Bool {
   false
 }
 
+pub fn is_clear_after(fixed: Job, moved: Job, delay: Int) -> Bool {
+  not starts_during(fixed, moved, delay) and not starts_during(moved, fixed, -delay)
+}
+
 // Nudges `moved` a minute at a time. After either job's interval, every position has been tried.
 pub fn slow_delay(fixed: Job, moved: Job) -> Int? {
   for delay in 0..min(fixed.interval, moved.interval) {
-    if not starts_during(fixed, moved, delay) and not starts_during(moved, fixed, -delay) {
-      return delay
-    }
+    if is_clear_after(fixed, moved, delay) { return delay }
   }
 
   none
+}
+
+// Waits a minute at a time, until the clock's minutes end in 0 or 5.
+pub fn slow_mark(from: Int) -> Int {
+  var time = from
+  while not [0, 5].has(time % 60 % 10) { time += 1 }
+
+  time
 }
 
 // The least time from the end of a run of `job` to the next start of `other`.

@@ -1,7 +1,7 @@
 // The ways to separate two jobs: a delay, shorter runs, or another interval.
 import ./fold { gap, is_clear, spare, turn }
 import ./fold_lemmas { dial_decides, goes_round, same_timetable, seen_from_the_other }
-import ./job { Job, Minutes, can_be_parted, stay_clear, week }
+import ./job { Job, Minutes, can_be_parted, hour, stay_clear, week }
 import ./schedule { Schedule, Side }
 
 // Putting off one job of `before` by `delay` minutes, which may be none, gives `after`.
@@ -79,6 +79,51 @@ pub fn delays(schedule: Schedule) -> List<Remedy> {
   prove turn(schedule.a, schedule.b) == turn(schedule.b, schedule.a)
   (some(for_a), some(for_b)) = (delay_one(schedule, :a), delay_one(schedule, :b)) else return []
   if for_a.delay < for_b.delay { [for_a, for_b] } else { [for_b, for_a] }
+}
+
+const minutes_between_marks = 5
+
+// Rounding a start up can take a job past a narrow gap and into the other job, which is no remedy.
+pub type RoundStart = clear(Remedy) | collides(start: Int)
+
+// Whether `time` is the first from `earliest` on at which a clock's minutes end in 0 or 5.
+spec fn is_next_mark(time: Int, earliest: Int) -> Bool {
+  (time % hour % 10 == 0 or time % hour % 10 == 5) and earliest <= time < earliest + 5
+}
+
+// The start that a job's smallest delay gives, rounded up to a five-minute mark. There's none if
+// that start is on a mark already, or if the arcs can't fit.
+pub fn round_start(schedule: Schedule, delayed: Side) -> RoundStart? {
+  claim never panics
+  claim terminates
+  spec entered = schedule.job(delayed)
+  spec kept = schedule.job(delayed.other())
+  spec exact = entered.start + (smallest_delay(kept, entered) else 0)
+  claim (result is none) == (not can_be_parted(kept, entered) or is_next_mark(exact, exact))
+
+  // Being a Remedy, it stays clear for ever, and changes only that job's first start.
+  claim if result is some(:clear(remedy)) {
+    remedy.before == schedule
+      and remedy.delayed == delayed
+      and is_next_mark(remedy.delayed_start(), exact)
+  }
+
+  // Nobody is warned off a start that would have done.
+  claim if result is some(:collides(start)) {
+    is_next_mark(start, exact) and not stay_clear(kept, entered, start - entered.start)
+  }
+
+  (fixed, job) = (schedule.job(delayed.other()), schedule.job(delayed))
+  earliest = job.start + try smallest_delay(fixed, job)
+  mark = earliest.ceil_div(minutes_between_marks) * minutes_between_marks
+  if mark == earliest { return none }
+
+  delay = mark - job.start
+  moved = job.moved(delay)
+  proof same_timetable(fixed, job, moved, turn(fixed, job), delay)
+  if not is_clear(fixed, moved) { return :collides(mark) }
+  proof seen_from_the_other(fixed, moved)
+  :clear(Remedy { before: schedule, delayed, delay, after: schedule.with_job(delayed, moved) })
 }
 
 // Whether `cut` is the same job, with a run that's no longer.

@@ -1,4 +1,4 @@
-import ./model { SmallJobs, shared_minutes }
+import ./model { SmallJobs, is_clear_after, shared_minutes, slow_delay, slow_mark }
 
 const backup = Job { interval: 90, length: 14, start: 0 }
 const report = Job { interval: 120, length: 10, start: 38 }
@@ -26,6 +26,44 @@ test "either job can wait, and the shorter wait comes first" {
 test "in a tie, the second job waits" {
   waits = delays(Schedule { a: backup, b: backup }).map(remedy => (remedy.delayed, remedy.delay))
   expect waits == [(Side.b, 14), (Side.a, 14)]
+}
+
+// The second job's round start, and whether it's clear.
+fn rounded(a: Job, b: Job) -> (Int, Bool)? {
+  match try round_start(Schedule { a, b }, :b) {
+    :clear(remedy) => (remedy.delayed_start(), true)
+    :collides(start) => (start, false)
+  }
+}
+
+test "it's the time that's rounded up, and not the delay" {
+  expect rounded(backup, report) == (45, true) and rounded(report, backup) == (20, true)
+  expect rounded(Job { ..backup, length: 15 }, report) is none
+  expect rounded(crowded.a, crowded.b) is none
+}
+
+test "a round start may end just as the other job starts, and no later" {
+  hourly = Job { interval: 60, length: 16, start: 0 }
+  expect rounded(hourly, Job { interval: 60, length: 40, start: 5 }) == (20, true)
+  expect rounded(hourly, Job { interval: 60, length: 41, start: 5 }) == (20, false)
+}
+
+test "on a short dial, rounding may go right round to the next gap" {
+  often = Job { interval: 2, length: 1, start: 0 }
+  expect rounded(often, often) == (5, true)
+}
+
+test "a round start is the mark that waiting finds, and is a remedy just if it's clear" (
+  small: SmallJobs,
+) {
+  (a, b) = small.jobs()
+  var expected: (Int, Bool)? = none
+  if slow_delay(a, b) is some(delay) {
+    mark = slow_mark(b.start + delay)
+    if mark > b.start + delay { expected = (mark, is_clear_after(a, b, mark - b.start)) }
+  }
+
+  expect rounded(a, b) == expected
 }
 
 test "a start that would leave the first week moves by whole intervals" {
