@@ -5,7 +5,7 @@ import ../rules/fold { gap, turn }
 import ../rules/job { week }
 import ../rules/leeway { leeway }
 import ../rules/offers { Offer }
-import ../rules/remedies { Remedy, nearest_interval, shortenings }
+import ../rules/remedies { Remedy, nearest_interval, round_start, shortenings }
 import ../rules/schedule { Side }
 import ../text/words { minutes, moment }
 import ./print { Article, Name, Term, if_nobody_gave_way }
@@ -67,14 +67,48 @@ view Delaying(best: Remedy, other: Remedy) {
       "Turn the arc of " <Name side={best.delayed}/> " forward until it starts just where "
       <Name side={other.delayed}/> " ends. That takes " <strong>{minutes(best.delay)}</strong>
       ", and no less will do. Start it at {moment(best.delayed_start())} instead of {moment(start)}."
-      if best.delayed_start() >= week { " {past_day_7}" }
+      if best.delayed_start() >= week { " {past_day_7(best.delayed, best.delayed_start())}" }
     </p>
     <p>
       "If " <Name side={other.delayed}/> " is to wait instead, it must wait {minutes(other.delay)}."
     </p>
     <div class="choices"><DelayButton remedy={best}/> <DelayButton remedy={other}/></div>
+    <RoundStarts sides={[best.delayed, other.delayed]} place="round"/>
     view margin() { <DelaySum remedy={best}/> }
   </Article>
+}
+
+// Offers each of these jobs' round start, or warns of one that collides.
+pub view RoundStarts(sides: List<Side>, place: Literal) {
+  live found = sides.filter_map(side => round_start(desk.jobs, side).map(round => (side, round)))
+
+  if @found.is_empty() { return }
+  <ul class="options rounds">
+    for (side, round) in @found key side {
+      <li>
+        match round {
+          :clear(remedy) => <RoundOffer remedy={remedy} id="{place}-{side.name}"/>
+          :collides(start) => {
+            <span>
+              <em class="caution">"Do not round"</em> " the start of " <Name side={side}/>
+              " up to {moment(start)}, or they will collide again."
+            </span>
+          }
+        }
+      </li>
+    }
+  </ul>
+}
+
+view RoundOffer(remedy: Remedy, id: HtmlName) {
+  start = remedy.delayed_start()
+
+  <span id={id}>
+    "For a round time, start " <Name side={remedy.delayed}/>
+    " at {moment(start)}, which is {minutes(remedy.delay)} later."
+    if start >= week { " {past_day_7(remedy.delayed, start)}" }
+  </span>
+  <TryButton described_by={id} on.press={desk.try_remedy(remedy)}/>
 }
 
 // The delay as a subtraction of two places on the dial, borrowing a turn if it has to.

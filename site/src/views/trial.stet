@@ -6,7 +6,19 @@ import ../rules/schedule { Side }
 import ../text/words
 import ./print { Name }
 
-pub const past_day_7 = "That is past day 7, so the page will enter the run before it as the first."
+// The run that's entered for a `start` past day 7. If a job repeats every few minutes, the run
+// before its round start may be past day 7 too.
+fn run_entered(side: Side, start: Int) -> Str {
+  if start - desk.jobs.job(side).interval < week {
+    "the run before it"
+  } else {
+    "the last run of day 7"
+  }
+}
+
+pub fn past_day_7(side: Side, start: Int) -> Text {
+  "That is past day 7, so the page will enter {run_entered(side, start)} as the first."
+}
 
 pub view DelayButton(remedy: Remedy) {
   <button class="try delay" on.click={desk.try_remedy(remedy)}>
@@ -45,7 +57,7 @@ pub view TrialNote() {
       if side == trial.delayed and trial.start >= week {
         <span>
           "The delay is to {words.moment(trial.start)}. "
-          "That is past day 7, so the page has entered the run before it. "
+          "That is past day 7, so the page has entered {run_entered(side, trial.start)}. "
         </span>
       }
     }

@@ -90,7 +90,7 @@ view BestDelay(giver: Side, fates: Toll) {
       ", which saves {saving(fates, @best.toll)}. "
       "That leaves {@best.toll.skipped.with_commas()} skipped and {minutes(@best.toll.waited)} waited. "
       "Start it at {moment(start + @best.delay)} instead of {moment(start)}."
-      if start + @best.delay >= week { " {past_day_7}" }
+      if start + @best.delay >= week { " {past_day_7(giver, start + @best.delay)}" }
     </p>
     <div class="choices">
       <button class="try" on.click={desk.try_offer(@best)}>"Try the best delay"</button>

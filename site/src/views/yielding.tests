@@ -100,8 +100,10 @@ test "no wait helps a job that's due again as soon as it ends" {
 
 test "a best delay that passes day 7 is entered as the run before" {
   tab = open_sync("15,2,10079", way: "b,0")
-  expect sentences(tab, 7)[2]
-    .ends_with("Start it at 00:00 on day 8 instead of 23:59 on day 7. {past_day_7}")
+  expect sentences(tab, 7)[2].ends_with(
+    "Start it at 00:00 on day 8 instead of 23:59 on day 7. "
+      + "That is past day 7, so the page will enter the run before it as the first."
+  )
   tab.click("Try the best delay")
   expect tab.value("Sync first starts") == "day 7, 23:45" and amounts(tab, 7)[2] == 6
   expect tab.has_text(css("#article-7 .trial"), "The delay is to 00:00 on day 8.")
