@@ -95,8 +95,9 @@ h2 { margin: 0 0 0.4rem; font-size: 1.2rem; font-variant: small-caps; letter-spa
 .working p { margin: 0 0 0.6rem }
 .name { color: var(--job-ink); font-weight: 700; overflow-wrap: anywhere }
 
-/* The answer holds its height, so that the working doesn't jump while an arc is dragged. */
-.answer { min-height: 12.75rem; padding-bottom: 0.75rem; outline: none }
+/* The answer holds its height, with room for a round start, so that the working doesn't jump while
+   an arc is dragged. */
+.answer { min-height: 17rem; padding-bottom: 0.75rem; outline: none }
 .answer h2, .answer strong { color: var(--red) }
 .answer.is-clear :is(h2, strong) { color: var(--green) }
 .verdict { font-size: clamp(1.3rem, 4.6cqi, 1.85rem); line-height: 1.25; min-height: 2lh }
@@ -211,6 +212,7 @@ h2 { margin: 0 0 0.4rem; font-size: 1.2rem; font-variant: small-caps; letter-spa
 @media print {
   html, body, .book { background: none; box-shadow: none }
   .book { display: block; padding: 0 0.75rem } /* The table reaches a little past its column. */
+  .answer { min-height: 12.75rem }
   .article, .dial { break-inside: avoid }
   .ledger td { white-space: nowrap }
   .try, .trial button, .screen-only { display: none }

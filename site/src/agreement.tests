@@ -177,7 +177,7 @@ fn check_delays(tab: BrowserTab, jobs: [Job], best: Wait, other: Wait) {
   sum = amounts(tab, 5)
   expect sum.last() == best.delay and sum[..sum.size - 1].sum() == best.delay
 
-  expect try_remedy(tab, css(".answer .try"), jobs) == best.applied_to(jobs)
+  expect try_remedy(tab, css(".answer > .try"), jobs) == best.applied_to(jobs)
   for wait in [best, other] {
     button = css("#article-5 .try", text: "Delay {names[wait.job]} by {minutes(wait.delay)}")
     expect try_remedy(tab, button, jobs) == wait.applied_to(jobs)

@@ -96,7 +96,7 @@ test "Back takes back all the nudges of one arc" with test_tabs {
 test "Back takes back a remedy, and leaves the entry before it" with test_tabs {
   tab = open_tab("/")
   tab.type("Report runs for", "9")
-  tab.click(css(".answer .try"))
+  tab.click(css(".answer > .try"))
   expect verdict(tab) == all_clear
   tab.back()
   expect verdict(tab) == first_verdict and tab.value("Report runs for") == "9 min"

@@ -4,7 +4,7 @@ import ../rules/schedule { Side }
 import ../rules/toll { Toll }
 import ../text/words
 import ./print { Name }
-import ./remedy { OfferItem, no_interval }
+import ./remedy { OfferItem, RoundStarts, no_interval }
 import ./trial { DelayButton, TrialNote }
 
 const no_cut = "They collide, and neither a start time nor a cut in whole minutes can part them."
@@ -87,7 +87,10 @@ view Verdict() {
 
 view NextStep() {
   match desk.advised {
-    :delay(best) => <DelayButton remedy={best}/>
+    :delay(best) => {
+      <DelayButton remedy={best}/>
+      <RoundStarts sides={[best.delayed]} place="best-round"/>
+    }
     :cut(_) => {
       <button
         class="try"

@@ -11,7 +11,7 @@ test "the smallest delay is worked out, tried and taken back" {
     "If Backup is to wait instead, it must wait 18 minutes.",
   ]
   expect figures(tab, 5) == ["14 Backup ends", "− 8 Report starts", "6 the delay"]
-  tab.click(css(".answer .try"))
+  tab.click(css(".answer > .try"))
   expect verdict(tab) == all_clear and tab.value("Report first starts") == "00:44"
   expect tab.texts(css(".answer .trial span")) == ["Report now first starts at 00:44, not 00:38."]
   expect sentences(tab, 5) == [
@@ -46,7 +46,7 @@ test "an arc that ends at the top has the same end in the sentences and in the s
 
 test "a double click tries a delay once, and doesn't take it back" {
   tab = open_tab("/")
-  tab.double_click(css(".answer .try"))
+  tab.double_click(css(".answer > .try"))
   expect tab.value("Report first starts") == "00:44"
 }
 
@@ -54,12 +54,12 @@ test "a delay past the end of the first week is still clear" {
   tab = open_with(["60", "10", "0:55"], ["60", "20", "day 7, 23:58"])
   expect sentences(tab, 5)[0].contains("Start it at 00:05 on day 8")
   expect sentences(tab, 5)[0].ends_with("will enter the run before it as the first.")
-  tab.click(css(".answer .try"))
+  tab.click(css(".answer > .try"))
   expect verdict(tab) == all_clear and tab.value("Report first starts") == "day 7, 23:05"
 }
 
 test "the note of a remedy gives the delayed start, even where it's past day 7" {
-  (length, button) = each(("2h", ".answer .try"), ("1 day", ".cuts li:last-child button"))
+  (length, button) = each(("2h", ".answer > .try"), ("1 day", ".cuts li:last-child button"))
   tab = open_with(["1 day", "60", "23:20"], ["1 week", length, "day 7, 23:50"])
   tab.click(css(button))
   expect tab.value("Report first starts") == "00:20"

@@ -1,4 +1,4 @@
-// The round starts that § 5 offers, with answers worked by hand.
+// The round starts that § 5 and the answer offer, with answers worked by hand.
 import test_tabs { BrowserTab, css, open_tab }
 import ../reader { all_clear, first_verdict, sentences, verdict }
 
@@ -14,6 +14,8 @@ fn warning(name: Str, time: Str) -> Text {
 
 fn in_working(tab: BrowserTab) -> List<Text> { tab.texts(css("#article-5 .rounds li > span")) }
 
+fn in_answer(tab: BrowserTab) -> List<Text> { tab.texts(css(".answer .rounds li > span")) }
+
 fn note(tab: BrowserTab) -> List<Text> { tab.texts(css(".answer .trial span")) }
 
 const first_offers = [offer("Report", "00:45", 7), offer("Backup", "00:20", 20)]
@@ -21,8 +23,10 @@ const first_offers = [offer("Report", "00:45", 7), offer("Backup", "00:20", 20)]
 test "the first example's round start is tried, and undone by Put it back and by Back" {
   tab = open_tab("/")
   expect verdict(tab) == first_verdict and in_working(tab) == first_offers
+  expect in_answer(tab) == [offer("Report", "00:45", 7)]
+  expect tab.texts(css(".answer button")) == ["Delay Report by 6 minutes", "Try it"]
 
-  button = css("#round-b + button")
+  button = css(each("#round-b + button", "#best-round-b + button"))
   tab.click(button)
   expect tab.value("Report first starts") == "00:45" and verdict(tab) == all_clear
   expect note(tab) == ["Report now first starts at 00:45, not 00:38."]
@@ -50,19 +54,21 @@ test "starts that are on a mark already get no second offer" {
 test "only the job that waits longer may have a round start" {
   tab = open_tab("/?a=60,20,0,One&b=60,12,11,Two")
   expect verdict(tab) == "They collide. Start Two 9 minutes later, and they never will."
-  expect in_working(tab) == [offer("One", "00:25", 25)]
+  expect in_working(tab) == [offer("One", "00:25", 25)] and in_answer(tab) == []
 }
 
 test "the smallest delays decide who waits, though the other's round start is nearer" {
   tab = open_tab("/?a=60,16,0,One&b=60,10,3,Two")
   expect verdict(tab) == "They collide. Start Two 13 minutes later, and they never will."
   expect in_working(tab) == [offer("Two", "00:20", 17), offer("One", "00:15", 15)]
+  expect in_answer(tab) == [offer("Two", "00:20", 17)]
 }
 
 test "a round start may be on the next day" {
   tab = open_tab("/?a=1440,37,1400,One&b=60,10,1425,Two")
   expect tab.is_visible("Delay Two by 12 minutes")
   expect in_working(tab) == [offer("Two", "00:00 on day 2", 15)]
+  expect in_answer(tab) == in_working(tab)
 }
 
 test "a round start past day 7 is entered as the run before, and the note gives both times" {
@@ -72,7 +78,8 @@ test "a round start past day 7 is entered as the run before, and the note gives 
     offer("Two", "00:00 on day 8", 10)
       + " That is past day 7, so the page will enter the run before it as the first.",
   ]
-  tab.click(css("#round-b + button"))
+  expect in_answer(tab) == in_working(tab)
+  tab.click(css(each("#round-b + button", "#best-round-b + button")))
   expect tab.value("Two first starts") == "day 7, 23:00" and verdict(tab) == all_clear
   expect note(tab) == [
     "Two now first starts at 23:00 on day 7, not 23:50 on day 7.",
@@ -95,7 +102,7 @@ test "a round start leaves the choice and the wait alone" {
   tab = open_tab("/?way=b,10&a=90,14,0,Backup&b=120,10,38,Report")
   expect verdict(tab) == "They never collide, so long as Report gives way."
   expect sentences(tab, 7)[2].starts_with("Its best delay is 6 minutes,")
-  expect in_working(tab) == first_offers
+  expect in_working(tab) == first_offers and in_answer(tab) == []
   tab.click(css("#round-b + button"))
   expect tab.address() == "/?way=b,10&a=90,14,0,Backup&b=120,10,45,Report&end"
 }
@@ -103,7 +110,7 @@ test "a round start leaves the choice and the wait alone" {
 test "a round start that collides gets a warning, and no button" {
   tab = open_tab("/?a=60,16,0,One&b=60,42,5,Two")
   expect in_working(tab) == [warning("Two", "00:20"), warning("One", "00:50")]
-  expect tab.count(css(".rounds button")) == 0
+  expect in_answer(tab) == [warning("Two", "00:20")] and tab.count(css(".rounds button")) == 0
 
   // Two may now end just as One starts, and One's smallest delay is to a mark.
   tab.type("Two runs for", "40")
@@ -115,7 +122,30 @@ test "a round start that collides gets a warning, and no button" {
 test "the round starts are reworked as an arc is moved" {
   tab = open_tab("/")
   tab.press_in("Arc of Backup", "right")
-  expect in_working(tab) == [offer("Backup", "00:20", 19)]
+  expect in_working(tab) == [offer("Backup", "00:20", 19)] and in_answer(tab) == []
   tab.press_in("Arc of Backup", "right")
   expect in_working(tab) == [offer("Report", "00:50", 12), offer("Backup", "00:20", 18)]
+  expect in_answer(tab) == [offer("Report", "00:50", 12)]
+}
+
+test "the working doesn't jump as an arc is moved, and the answer's round start comes and goes" {
+  set_time_limit(2m)
+  tab = open_tab("/?a=60,14,0,Backup&b=60,{each(10, 44)},8,Report")
+  tab.resize(each(1400, 900, 700, 390), 800)
+  height = tab.bounding_box(css(".answer")).height
+  var counts = Set<Int>()
+  for _ in 0..8 {
+    tab.press_in("Arc of Backup", "left")
+    counts.add(in_answer(tab).size)
+    expect tab.bounding_box(css(".answer")).height == height
+  }
+
+  expect counts.size == 2 and verdict(tab) == all_clear
+}
+
+test "a double click tries a round start, and presses nothing that moves under it" {
+  set_time_limit(2m)
+  tab = open_tab("/")
+  tab.double_click(css(each("#round-b + button", "#best-round-b + button")))
+  expect tab.address() == "/?a=90,14,0,Backup&b=120,10,45,Report&end"
 }
