@@ -146,6 +146,7 @@ h2 { margin: 0 0 0.4rem; font-size: 1.2rem; font-variant: small-caps; letter-spa
   white-space: normal;
 }
 
+.delay { overflow-wrap: anywhere }
 .try:hover, .answer .try { background: var(--ink); color: var(--paper) }
 .answer .try:hover { background: var(--red) }
 .choices { display: flex; flex-wrap: wrap; gap: 0.6rem; margin-bottom: 0.5rem }

@@ -7,8 +7,8 @@ import ./reader {
 import ./rules/everyday { EverydayJobs }
 import ./rules/job { Job, day, hour, week }
 import ./rules/model {
-  SmallJobs, running_minutes, shared_minutes, slow_collisions, slow_delay, slow_leeway,
-  slow_pattern, slow_turn,
+  SmallJobs, is_clear_after, running_minutes, shared_minutes, slow_collisions, slow_delay,
+  slow_leeway, slow_mark, slow_pattern, slow_turn,
 }
 import ./text/words { minutes, moment, period, stamp }
 
@@ -154,6 +154,8 @@ fn check_leeway(tab: BrowserTab, jobs: [Job]) {
   }
 }
 
+const past_day_7 = "That is past day 7, so the page will enter the run before it as the first."
+
 fn check_delays(tab: BrowserTab, jobs: [Job], best: Wait, other: Wait) {
   (name, delay, start) = (names[best.job], minutes(best.delay), jobs[best.job].start)
   expect verdict(tab) == "They collide. Start {name} {delay} later, and they never will."
@@ -161,9 +163,7 @@ fn check_delays(tab: BrowserTab, jobs: [Job], best: Wait, other: Wait) {
   var advice = "Turn the arc of {name} forward until it starts just where {names[other.job]} ends. "
     + "That takes {delay}, and no less will do. "
     + "Start it at {moment(start + best.delay)} instead of {moment(start)}."
-  if start + best.delay >= week {
-    advice += " That is past day 7, so the page will enter the run before it as the first."
-  }
+  if start + best.delay >= week { advice += " {past_day_7}" }
 
   expect sentences(tab, 5)
     == [advice, "If {names[other.job]} is to wait instead, it must wait {minutes(other.delay)}."]
@@ -182,6 +182,34 @@ fn check_delays(tab: BrowserTab, jobs: [Job], best: Wait, other: Wait) {
     button = css("#article-5 .try", text: "Delay {names[wait.job]} by {minutes(wait.delay)}")
     expect try_remedy(tab, button, jobs) == wait.applied_to(jobs)
   }
+}
+
+// One part of the page rounds up the starts that these `waits` give, and offers those that are
+// clear.
+fn check_round_starts(tab: BrowserTab, jobs: [Job], waits: [Wait], part: Str) {
+  var expected = List<Text>(), offered = 0
+  for wait in waits {
+    (name, job) = (names[wait.job], jobs[wait.job])
+    mark = slow_mark(job.start + wait.delay)
+    rounded = Wait { ..wait, delay: mark - job.start }
+    if rounded == wait { continue }
+    if not is_clear_after(jobs[1 - wait.job], job, rounded.delay) {
+      expected.push(
+        "Do not round the start of {name} up to {moment(mark)}, or they will collide again."
+      )
+      continue
+    }
+
+    worded =
+      "For a round time, start {name} at {moment(mark)}, which is {minutes(rounded.delay)} later."
+    expected.push(if mark < week { worded } else { "{worded} {past_day_7}" })
+    offered += 1
+    button = css("{part} .rounds li:nth-child({expected.size}) button")
+    expect try_remedy(tab, button, jobs) == rounded.applied_to(jobs)
+  }
+
+  expect tab.texts(css("{part} .rounds li > span")) == expected
+  expect tab.count(css("{part} .rounds button")) == offered
 }
 
 // An option gives its change, and then the shortest wait that parts the `changed` jobs.
@@ -286,12 +314,15 @@ fn check_page(a: Job, b: Job) -> Ending {
   (waits, is_clear) = (slow_waits([a, b]), shared_minutes(a, b).is_empty())
   expect sentences(tab, 4)[1].starts_with("So the arcs cannot fit.") == waits.is_empty()
   expect (tab.count(css(".suggested")) == 0) == (is_clear or waits.is_empty())
+  if is_clear or waits.is_empty() { expect tab.count(css(".rounds")) == 0 }
   if is_clear {
     expect verdict(tab) == all_clear
     check_leeway(tab, [a, b])
     :clear
   } else if waits is [best, other] {
     check_delays(tab, [a, b], best, other)
+    check_round_starts(tab, [a, b], waits, "#article-5")
+    check_round_starts(tab, [a, b], [best], ".answer")
     if waits.any(wait => [a, b][wait.job].start + wait.delay >= week) {
       :delay_past_day_7
     } else {
@@ -370,6 +401,15 @@ test "the page is right about each answer that a dial of one minute can have" {
     (Job { interval: 2, length: 2, start: 0 }, Job { interval: 2, length: 1, start: 0 }),
   )
   expect check_page(a, b) == :no_room
+}
+
+test "the page is right about round starts, wherever the marks fall in a narrow gap" {
+  set_time_limit(3m)
+
+  // The dial isn't a multiple of five minutes, and the later starts are rounded past day 7.
+  start = each(0, week - 5) + each(0..5)
+  a = Job { interval: 12, length: 4, start }
+  expect check_page(a, Job { interval: 24, length: 6, start }) is :delay | :delay_past_day_7
 }
 
 // The simulated browser can't tell whether the last column shows, and Chromium is slower.

@@ -149,3 +149,17 @@ test "a double click tries a round start, and presses nothing that moves under i
   tab.double_click(css(each("#round-b + button", "#best-round-b + button")))
   expect tab.address() == "/?a=90,14,0,Backup&b=120,10,45,Report&end"
 }
+
+test "round starts and warnings print without buttons, and fit a phone with the longest names" {
+  set_time_limit(2m)
+  b = each("10080,5000,10079", "10080,5077,10079")
+  tab = open_tab("/?a=10080,5003,10079,{"W".repeat(24)}&b={b},{"M".repeat(24)}")
+  tab.resize(360, 800)
+  expect not tab.overflows_horizontally(css("html"))
+
+  on_screen = in_answer(tab) + in_working(tab)
+  tab.set_printing(true)
+  tab.resize(480, 1000)
+  expect on_screen.size == 3 and in_answer(tab) + in_working(tab) == on_screen
+  expect tab.texts(css(".rounds button")).is_empty() and not tab.overflows_horizontally(css("html"))
+}
