@@ -1,9 +1,10 @@
 # When Two Jobs Meet
 
 A worked calculator for two repeating batch jobs, set like a page of an old arithmetic book. It
-shows when they collide and why, and gives the smallest delay that parts them. If no delay can, it
-says how much shorter the runs must be, or which nearby interval would make room. Or one job can give
-way to the other, and the page works out which of its runs are held or skipped.
+shows when they collide and why, and gives the smallest delay that parts them, and that start
+rounded up to a five-minute mark. If no delay can, it says how much shorter the runs must be, or which
+nearby interval would make room. Or one job can give way to the other, and the page works out which of
+its runs are held or skipped.
 
 Enter how often each job repeats, how long it runs and when it first starts, or take one of the six
 examples. Below the jobs, choose who gives way and how long it may wait. Type (`90`, `1h30`,
@@ -85,6 +86,9 @@ The owner has also decided these:
 - The arcs are found too long to fit exactly when no change of start time would part the jobs.
 - Otherwise a delay is found for each job, no smaller one would do, and the shorter comes first. It
   changes only that job's first start.
+- A round start is the first five-minute mark after the start that the smallest delay gives. There's
+  one just when the arcs can fit and that start isn't on a mark. It's a remedy if it stays clear, and
+  otherwise a warning. As a remedy it changes only that job's first start, and the jobs never collide.
 - The amount that the runs must lose is enough, and no less is, however they share it, so long as
   each keeps a minute.
 - A cut takes just that amount, lengthens neither run, and keeps both intervals and starts. There's
@@ -145,7 +149,7 @@ are checked at run time wherever they aren't proved.
   back for small generated jobs, and the first collision is looked for in both when it's weeks away.
   The list's "Again at" and its pictures are only read back for chosen jobs.
 - Which rows are printed, and what the paper says of the rest.
-- Which ways of sharing a cut are offered.
+- Which ways of sharing a cut are offered, and which jobs' round starts the answer and § 5 show.
 - Reading and writing times, typing, dragging, names, links, Back, and fitting a phone or the width
   of a sheet of paper.
 
@@ -162,7 +166,8 @@ Where a printed page breaks isn't tested.
 - If a drag or a delay would take a first start outside days 1 to 7, the job's nearest run within
   them becomes its first. So dragging a 90-minute job back from 00:00 gives 01:29.
 - A round start past day 7 is entered like any other delay, so what's entered is off the marks if the
-  interval isn't a multiple of five minutes.
+  interval isn't a multiple of five minutes. If the run before it is past day 7 too, the last run of
+  day 7 is entered, and the note says so.
 - No run is cut to less than a minute, so a dial of one minute has no cut to try. § 4 and § 5 still
   work out how much too long the runs are. If no new interval for either job alone will do, the answer
   and § 5 say so, and have no button.
