@@ -80,32 +80,32 @@ The owner has also decided these:
 - The arcs share some of the dial exactly when some two runs collide. The minutes that they share
   are just those that the listed collisions pass through. If neither run is longer than the dial, the
   list's minutes add up to the dial's.
-- Every entry in that list is a real collision, with the right beginning and end. They're in order,
+- Every entry in § 6's list is a real collision, with the right beginning and end. They're in order,
   and none is left out unless it repeats one from a pattern before. None is listed twice, as itself
   or as a repeat.
 - The arcs are found too long to fit exactly when no change of start time would part the jobs.
-- Otherwise a delay is found for each job, no smaller one would do, and the shorter comes first. It
+- When they can fit, each job's smallest delay is found, and the shorter of the two comes first. It
   changes only that job's first start.
 - A round start is the first five-minute mark after the start that the smallest delay gives. There's
-  one just when the arcs can fit and that start isn't on a mark. It's a remedy if it stays clear, and
-  otherwise a warning. As a remedy it changes only that job's first start, and the jobs never collide.
-- The amount that the runs must lose is enough, and no less is, however they share it, so long as
-  each keeps a minute.
+  one just when the arcs can fit and that start isn't on a mark. It's offered if the jobs would then
+  never collide, and warned against if they would. Taking it changes only that job's first start.
+- Once the runs lose the amount given, some start time parts the jobs, and if they lose less, none
+  does. That holds however they share the loss, so long as each keeps a minute.
 - A cut takes just that amount, lengthens neither run, and keeps both intervals and starts. There's
   one whenever the runs are too long, unless the dial is a single minute.
 - A new interval changes only that job's interval. It's the nearest that lets the jobs be parted, and
   the shorter in a tie. There's one whenever any interval up to a week would do.
-- A cut or a new interval comes with the smallest delay that the changed jobs then need. After any
-  suggested delay, cut or new interval, the jobs never collide.
+- A cut or a new interval comes with the smallest delay that the changed jobs then need. After a
+  smallest delay, or a cut or a new interval with its delay, the jobs never collide.
 - The answer advises the shorter delay if there is one, and otherwise a cut that can be entered. On a
   dial of one minute, and only there, it advises the new interval that changes its job's by fewer
   minutes, and in a tie the second job's. It advises nothing only if neither job has one.
 - A job that overruns by the amount given stays clear, even if the other uses all of its own amount
   too. With a minute more on every run, it collides.
-- For any stretch of time, the bars that are worked out for a timeline cover just the minutes when
-  that job runs, and the red ones when both do.
-- If § 2 has strips enough for a whole pattern, then whatever the jobs do once both have begun is on
-  one of them, at the same minute of the dial.
+- The bars that are worked out for a timeline cover just the minutes when their job runs, and the red
+  ones just those when both do.
+- When § 2's strips make up a whole pattern, they leave out nothing that the jobs do once both have
+  begun.
 - Given the minute when the first collision begins, the stretch that's chosen for § 1 holds it, and so
   does one of the strips for § 2. Both jobs run in that minute.
 - Working out the list, the shared arcs, the remedies, the advice and the overruns always ends, without
@@ -122,14 +122,20 @@ And when a job gives way, with any wait:
 - Each run in § 7 has a collision in § 6, and each collision in § 6 is of a run in § 7 or its repeat.
   There are no rows just when the dial is clear.
 - No delay is better than the best one, and no smaller one is as good. It changes only that job's
-  first start, and what it's said to leave is what the job then has.
-- A job is offered just when no start time would part the jobs, and it would keep some of its runs.
-  The offer has no waiting and the best delay.
-- Given the first row, the stretch that's chosen for § 7's picture holds the minute when it's due, and
-  all of its run if that's held.
+  first start, and leaves just the skipped runs and the waiting that it promises. It needn't part the
+  jobs, so the job may still have to give way.
+- There's an offer to let a job give way just when no start time would part the jobs, and that job
+  would keep some of its runs. The offer has no waiting and the best delay.
+- Given § 7's first row, the stretch that's chosen for its picture holds the minute when that run is
+  due, and all of the run if it's held.
 - Working out the counts, the rows, the best delay and the offers always ends, without a panic.
 
-The proofs stop at what the functions in site/src/rules return. That a view calls them with the right
+Several of these share two limits. If an advised start is past day 7, an earlier run in the same slot
+is entered instead. What's proved of collisions still holds, but that start can be earlier than the
+job's old one, and off the five-minute marks. And a collision is always between the two jobs, so a job
+that outlasts its own interval and gives way can still run into itself.
+
+The proofs stop at what the functions in site/src/rules return. That the page calls them with the right
 jobs, and shows what it gets, is only tested. Moving an arc, adding up the minutes and working out a
 timeline aren't proved free of panics, and nothing is proved of the fate of a run whose minute is too
 large for 64 bits. The limits on an interval, a run, a start and a wait are part of their types, and
@@ -149,7 +155,10 @@ are checked at run time wherever they aren't proved.
   back for small generated jobs, and the first collision is looked for in both when it's weeks away.
   The list's "Again at" and its pictures are only read back for chosen jobs.
 - Which rows are printed, and what the paper says of the rest.
-- Which ways of sharing a cut are offered, and which jobs' round starts the answer and § 5 show.
+- Which ways of sharing a cut are offered, which jobs' round starts the answer and § 5 show, and that
+  giving way is offered only while neither job does.
+- That "Put it back" restores all that a button changed, and that a delay, a round start, a cut or a
+  new interval leaves the choice of who gives way, and the wait, alone.
 - Reading and writing times, typing, dragging, names, links, Back, and fitting a phone or the width
   of a sheet of paper.
 
