@@ -41,3 +41,47 @@ Each of these was seen, and each may be what's wanted. README.md names the first
    6 minutes", change Report's start, take example II and then example I, and type 00:44 for Report.
    The old note and its "Put it back" are there again. What it says is still true of the jobs, but
    README.md says only that it goes at the next change.
+
+## 2027-01-08, a second look
+
+**One bug, on a phone.** No wrong figure was found in the arithmetic.
+
+Tried on the release build in Chromium, where the review above hadn't looked:
+
+- 1,200 random pairs of jobs, up to daily ones, against a separate model that walks through the runs.
+  It compared § 7's rows and the bars of its picture, what the paper says of the rows left out, the
+  best delay and its button, and the offers to give way, and it added up every sum in the margins.
+- Touch: dragging an arc, a second finger, a cancelled touch, and scrolling.
+- Back and Forward after choosing who gives way, a slider, a reload and a visit to another page, and
+  typing again after Back. 400 arrow keys in a row, and remedies by keyboard, with Enter held down.
+- 192 double clicks on "Put it back", at three sizes of window, and turning the pages of both lists.
+- Names in Hebrew and Arabic, a name composed in Japanese, dark mode, forced colors, and the page
+  served under another file name or opened from a file.
+
+### The bug
+
+1. **Scrolling on a phone changes the jobs.**
+   - **Input:** open example I on a touch screen of 390 × 800, which was emulated. The Answer is below
+     the first screen, so scroll to it. Put a finger on the line under Backup's "runs for", well away
+     from its knob, at (153, 352), and swipe straight up.
+   - **Right answer:** the page scrolls, Backup still runs for 14 minutes, and the Answer is "Start
+     Report 6 minutes later". She only scrolled, and the working has to be of the jobs that she entered.
+   - **What it did:** it scrolled, and also made Backup's run 105 minutes. The Answer became "no start
+     time can part them. Together the runs must be 85 minutes shorter". There's no note or warning,
+     and the field moves away under her finger. Back restores it, if she notices.
+   - Of 32 such swipes, begun at even steps down Report's side of the fields, 9 changed its interval,
+     run or start. A bare slider in Chromium does the same, but here six of them lie across the middle
+     of the first screen, on the way to the Answer.
+
+### For the owner to decide
+
+1. **The longest time between starts leaves out the first hold.** With Sync 60, 10, 00:00 giving way to
+   Report 60, 20, 00:55, and a wait of 30, § 7 says "The longest time from one of its starts to the
+   next is 60 minutes". Its own picture shows starts at 00:00 and 01:15, which are 75 apart. The ticket
+   asked for the longest "in the repeating pattern", so 60 is as asked, but the sentence doesn't say
+   so, and she might set an alarm by it. Should it?
+2. **The page doesn't open from a file.** SPEC.md says "with no server", and README.md that it needs
+   none. Opening site/dist/index.html gives only "This page doesn't run from a file. Put it on a web
+   server." Any host of plain files will do. Should README.md say so?
+3. **In a dark high-contrast theme, the dial's numerals all but vanish.** With forced colors, example I
+   has them in dark brown on black, and the sliders lose their lines. The sentences are still readable.
