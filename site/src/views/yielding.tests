@@ -92,6 +92,22 @@ test "a job that would never run has no longest time between starts" {
     == ["Every run is skipped, so it would never run once both have begun.", already_best]
 }
 
+test "the longest time between starts counts from the job's very first" {
+  (wait, sync, report, longest) = each(
+    (30, "60,10,0", "60,20,55", "75 minutes"),   // It starts at 00:00, 01:15 and 02:15.
+    (30, "60,10,0", "60,20,0", "60 minutes"),    // It starts at 00:20 and 01:20.
+    (10, "60,11,0", "90,29,70", "120 minutes"),  // It starts at 00:00, 02:00, 03:09 and 05:00.
+    (10, "15,2,14", "1440,90,120", "106 minutes"),
+  )
+  tab = open_tab("/?way=a,{wait}&a={sync},Sync&b={report},Report")
+  expect sentences(tab, 7)[1] == longest_is(longest)
+}
+
+test "a job that runs only until the other begins has no longest time either" {
+  tab = open_tab("/?way=b,60&a=60,40,180,One&b=60,25,0,Two")
+  expect sentences(tab, 7)[1] == "Every run is skipped, so it would never run once both have begun."
+}
+
 test "no wait helps a job that's due again as soon as it ends" {
   tab = open_tab("/?way=b,{each(0, 10_080)}&a=10080,600,10079,Archive&b=1,1,0,Poll")
   expect amounts(tab, 7) == [9480, 0, 600, 10_080, 0]
