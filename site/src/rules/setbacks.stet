@@ -1,4 +1,5 @@
 // The held and skipped runs of a job that gives way, and the gaps that they leave.
+import ./gap_lemmas { Gap, is_real, minutes_in }
 import ./giving_way { Fate, GivingWay }
 import ./toll { Toll, toll_of }
 
@@ -66,8 +67,22 @@ pub fn toll_in_list(rows: [Setback]) -> Toll {
   }
 }
 
-// The longest time from one real start to the next in the repeating pattern, if any run goes ahead.
+// The longest time from one real start to the next, counting from the job's first. There's none if
+// it loses all its runs, whatever it does before the other job begins.
 pub fn longest_gap(way: GivingWay) -> Int? {
+  claim (result is none) == toll_of(way).skips_all()
+
+  // No two starts in a row are further apart than this, and some two are just this far apart.
+  claim if result is some(longest) {
+    every gap: Gap {
+      if is_real(way, gap) { minutes_in(way, gap) <= longest }
+    }
+  }
+
+  claim if result is some(longest) {
+    any gap: Gap { is_real(way, gap) and minutes_in(way, gap) == longest }
+  }
+
   first = way.first_run()
   var longest: Int? = none, last_start: Int? = none
 

@@ -93,9 +93,16 @@ pub fn slow_rows(way: GivingWay) -> List<SlowRow> {
   rows
 }
 
+// Counts every start from the job's first. There's no figure for a job that loses all its runs.
 pub fn slow_longest_gap(way: GivingWay) -> Int? {
-  starts = settled_runs(way, 3).filter_map(due => slow_start(way, due))
-  List.filled_by(max(0, starts.size - 1), at => starts[at + 1] - starts[at]).max()
+  settled = settled_runs(way, 3)
+  if settled.all(due => slow_start(way, due) is none) { return none }
+  var starts = List<Int>()
+  for due in way.job.start..=settled[settled.size - 1] by way.job.interval {
+    if slow_start(way, due) is some(start) { starts.push(start) }
+  }
+
+  List.filled_by(starts.size - 1, at => starts[at + 1] - starts[at]).max()
 }
 
 pub const backup = Job { interval: 1440, length: 90, start: 120 }
