@@ -42,6 +42,8 @@ smallest delay rounded up.
 7. The held and skipped runs are exactly those that would collide, so § 7 agrees with the dial and § 6.
 8. A round start is on a five-minute mark, and is never earlier than the start that the smallest delay
    gives. Its button changes only that job's first start.
+9. No two starts in a row of a job that gives way are further apart than § 7 says, and some two are
+   just that far apart. Every start counts, from the job's first.
 
 The third is part of the definition of a collision, in site/src/rules/job.stet. The proofs go by
 that definition, which compares two runs and knows nothing of dials.
@@ -58,7 +60,8 @@ The owner has also decided these:
   would collide with nothing, if that's within its wait and it ends by the time its own next run is
   due. Otherwise it's **skipped**. Later runs stay due when they were.
 - The dial and §§ 1 to 6 always show the runs as they're due, and § 7 shows them as they really go. A
-  job that loses all its runs gets a warning, and isn't called a success.
+  job that loses all its runs gets a warning in place of its longest time between starts, and isn't
+  called a success. That holds even if it runs before the other job begins.
 - The best delay for a job that gives way skips the fewest runs, then waits the fewest minutes, and
   then is the smallest.
 - When the arcs can't fit and nobody gives way, § 5 offers to let each job give way, with no waiting
@@ -121,6 +124,9 @@ And when a job gives way, with any wait:
   no other run. Those that are skipped one after another share a row.
 - Each run in § 7 has a collision in § 6, and each collision in § 6 is of a run in § 7 or its repeat.
   There are no rows just when the dial is clear.
+- No two starts in a row, from the job's first on, are further apart than the longest time between
+  starts, and some two are just that far apart. There's no such figure just when the job loses all its
+  runs.
 - No delay is better than the best one, and no smaller one is as good. It changes only that job's
   first start, and leaves just the skipped runs and the waiting that it promises. It needn't part the
   jobs, so the job may still have to give way.
@@ -136,10 +142,10 @@ job's old one, and off the five-minute marks. And a collision is always between 
 that outlasts its own interval and gives way can still run into itself.
 
 The proofs stop at what the functions in site/src/rules return. That the page calls them with the right
-jobs, and shows what it gets, is only tested. Moving an arc, adding up the minutes and working out a
-timeline aren't proved free of panics, and nothing is proved of the fate of a run whose minute is too
-large for 64 bits. The limits on an interval, a run, a start and a wait are part of their types, and
-are checked at run time wherever they aren't proved.
+jobs, and shows what it gets, is only tested. Moving an arc, adding up the minutes, and working out a
+timeline or the longest time between starts aren't proved free of panics, and nothing is proved of the
+fate of a run whose minute is too large for 64 bits. The limits on an interval, a run, a start and a
+wait are part of their types, and are checked at run time wherever they aren't proved.
 
 **Only tested:**
 
@@ -149,8 +155,7 @@ are checked at run time wherever they aren't proved.
   measures the arcs, reads every row and presses every remedy.
 - § 7 and the offers as they're shown. site/src/way_agreement.tests compares them with a walk through
   the minutes of small generated jobs and some daily and weekly ones, and presses their buttons.
-- The longest time between starts, which of two offers the answer takes, and which runs § 7 draws.
-  Each is compared with such a walk.
+- Which of two offers the answer takes, and which runs § 7 draws. Each is compared with such a walk.
 - Which minute the other pictures are given, and how any bars are drawn. The pictures are read
   back for small generated jobs, and the first collision is looked for in both when it's weeks away.
   The list's "Again at" and its pictures are only read back for chosen jobs.

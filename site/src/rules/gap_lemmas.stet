@@ -1,6 +1,8 @@
-// The gaps between the real starts of a job that gives way.
-import ./giving_way { Fate, GivingWay, steady_fate }
-import ./job { begins }
+// The gaps between the real starts of a job that gives way, and why two patterns show them all.
+import ./fold_lemmas { whole_turns }
+import ./giving_way { Fate, GivingWay, early_runs_are_on_time, phase_decides, steady_fate }
+import ./job { begins, ends }
+import ./pattern { pattern_of }
 
 // A run's fate, however late it is. `fate` itself only takes one whose minute fits in 64 bits.
 pub spec fn fate_of(way: GivingWay, run: Int) -> Fate {
@@ -28,4 +30,45 @@ pub spec fn is_real(way: GivingWay, gap: Gap) -> Bool {
 
 pub spec fn minutes_in(way: GivingWay, gap: Gap) -> Int {
   really_begins(way, gap.to) - really_begins(way, gap.from)
+}
+
+pub proof fn fate_is_known(way: GivingWay, run: Int) {
+  require run >= 0
+  claim way.fate(run) == fate_of(way, run)
+
+  if run < way.first_run() { early_runs_are_on_time(way, run) } else { phase_decides(way, run) }
+}
+
+pub proof fn comes_again(way: GivingWay, run: Int) {
+  require run >= way.first_run()
+  claim fate_of(way, run + way.runs_in_pattern()) == fate_of(way, run)
+
+  whole_turns(
+    begins(way.job, run) - ends(way.other, 0),
+    pattern_of(way.job, way.other).b_runs,
+    way.other.interval,
+  )
+}
+
+// A gap that ends after the second pattern is just like the one a pattern before it.
+pub proof fn two_patterns_suffice(way: GivingWay, gap: Gap) {
+  require is_real(way, gap)
+  decreases gap.to
+  claim any early: Gap {
+    is_real(way, early)
+      and minutes_in(way, early) == minutes_in(way, gap)
+      and early.to < way.first_run() + 2 * way.runs_in_pattern()
+  }
+
+  runs = way.runs_in_pattern()
+  if gap.to >= way.first_run() + 2 * runs {
+    comes_again(way, gap.to - runs)
+    prove gap.from >= gap.to - runs
+    comes_again(way, gap.from - runs)
+    prove every run in gap.from - runs + 1..gap.to - runs { not goes_ahead(way, run) } by {
+      comes_again(way, run)
+    }
+
+    two_patterns_suffice(way, Gap { from: gap.from - runs, to: gap.to - runs })
+  }
 }

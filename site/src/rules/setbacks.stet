@@ -1,5 +1,8 @@
 // The held and skipped runs of a job that gives way, and the gaps that they leave.
-import ./gap_lemmas { Gap, is_real, minutes_in }
+import ./gap_lemmas {
+  Gap, comes_again, fate_is_known, goes_ahead, is_real, minutes_in, really_begins,
+  two_patterns_suffice,
+}
 import ./giving_way { Fate, GivingWay }
 import ./toll { Toll, toll_of }
 
@@ -83,14 +86,51 @@ pub fn longest_gap(way: GivingWay) -> Int? {
     any gap: Gap { is_real(way, gap) and minutes_in(way, gap) == longest }
   }
 
-  first = way.first_run()
+  if toll_of(way).skips_all() { return none }
   var longest: Int? = none, last_start: Int? = none
+  spec var last_run = -1
 
   // The second pattern closes the gap that the first one ends in.
-  for run in first..first + 2 * way.runs_in_pattern() {
+  limit = way.first_run() + 2 * way.runs_in_pattern()
+  for run in 0..limit {
+    invariant -1 <= last_run < run and every done in last_run + 1..run { not goes_ahead(way, done) }
+    invariant if last_start is some(last) {
+      goes_ahead(way, last_run) and last == really_begins(way, last_run)
+    } else {
+      last_run == -1
+    }
+
+    invariant every gap: Gap {
+      if is_real(way, gap) and gap.to < run {
+        longest is some(most) and minutes_in(way, gap) <= most
+      }
+    }
+
+    invariant if longest is some(most) {
+      any gap: Gap { is_real(way, gap) and minutes_in(way, gap) == most }
+    }
+
+    invariant longest is not none or every done in 0..last_run { not goes_ahead(way, done) }
+
+    proof fate_is_known(way, run)
     start = way.real_start(run) else continue
-    if last_start is some(last) { longest = max(longest else 0, start - last) }
+    prove last_run == -1 or is_real(way, Gap { from: last_run, to: run })
+    if last_start is some(last) { longest = max(longest else start - last, start - last) }
     last_start = start
+    spec last_run = run
+  }
+
+  prove every run in way.first_run()..way.first_run() + way.runs_in_pattern() {
+    longest is not none or way.fate(run) is :skipped
+  } by {
+    fate_is_known(way, run)
+    comes_again(way, run)
+  }
+
+  prove every gap: Gap {
+    if is_real(way, gap) { longest is some(most) and minutes_in(way, gap) <= most }
+  } by {
+    if is_real(way, gap) { two_patterns_suffice(way, gap) }
   }
 
   longest
