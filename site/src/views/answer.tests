@@ -71,3 +71,22 @@ test "jobs that are clear anyway keep their answer and their working" {
   tab.type("Who gives way", "Import")
   expect tab.texts(parts) == before and verdict(tab) == all_clear
 }
+
+fn runs_into_itself(name: Str) -> Text {
+  "Take care: {name} is still running when its own next run starts."
+}
+
+test "the answer warns of a job that runs into itself, though it never collides with the other" {
+  tab = open_tab("/?way=a,0&a=15,20,0,A&b=1440,30,150,B")
+  expect tab.texts(css(".answer p")) == [
+    "They never collide, so long as A gives way.",
+    "It has 96 runs in every day: 3 are skipped, and none is held.",
+    runs_into_itself("A"),
+  ]
+  tab.type("Who gives way", "neither")
+  expect tab.texts(css(".answer p"))[1..]
+    == ["The first collision is at 02:30. They meet 3 times in every day.", runs_into_itself("A")]
+  expect tab.is_visible("See what can be done")
+  tab.type("A runs for", "15")
+  expect not tab.has_text(css(".answer"), "Take care")
+}
