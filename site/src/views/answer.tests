@@ -1,5 +1,7 @@
 import test_tabs { css, open_tab }
 import ../reader { all_clear, neither_helps, open_sync, sentences, verdict }
+import ../rules/job { Job }
+import ../rules/model { Early, Few }
 
 with test_tabs
 
@@ -89,4 +91,32 @@ test "the answer warns of a job that runs into itself, though it never collides 
   expect tab.is_visible("See what can be done")
   tab.type("A runs for", "15")
   expect not tab.has_text(css(".answer"), "Take care")
+}
+
+// Whether any of a job's first minutes has two of its runs going at once.
+fn is_ever_doubled(job: Job) -> Bool {
+  starts = List.filled_by(20, run => job.start + run * job.interval)
+  List
+    .filled_by(20, at => job.start + at)
+    .any(minute => starts.count(start => start <= minute < start + job.length) > 1)
+}
+
+test "whatever the answer is, it and § 3 warn of just the jobs that have two runs going at once" (
+  intervals: (Few, Few),
+  lengths: (Few, Few),
+  start: Early,
+  giver: Side?,
+  wait: Few,
+) {
+  set_time_limit(5m)
+  a = Job { interval: intervals.0, length: lengths.0, start: 0 }
+  b = Job { interval: intervals.1, length: lengths.1, start }
+  tab = open_tab(
+    "/?way={giver?.name else "neither"},{wait}&a={a.interval},{a.length},0,One&b={b.interval},{b.length},{start},Two"
+  )
+  doubled = [("One", a), ("Two", b)].filter(((_, job)) => is_ever_doubled(job))
+  expect tab.texts(css(".answer p")).filter(text => text.contains("its own next run"))
+    == doubled.map(((name, _)) => runs_into_itself(name))
+  expect sentences(tab, 3)[..2].map(text => text.contains("its own next run"))
+    == [is_ever_doubled(a), is_ever_doubled(b)]
 }
