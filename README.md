@@ -155,7 +155,8 @@ wait are part of their types, and are checked at run time wherever they aren't p
   measures the arcs, reads every row and presses every remedy.
 - § 7 and the offers as they're shown. site/src/way_agreement.tests compares them with a walk through
   the minutes of small generated jobs and some daily and weekly ones, and presses their buttons.
-- Which of two offers the answer takes, and which runs § 7 draws. Each is compared with such a walk.
+- Which of two offers the answer takes, which runs § 7 draws, and which jobs are said to run into
+  themselves. Each is compared with such a walk.
 - Which minute the other pictures are given, and how any bars are drawn. The pictures are read
   back for small generated jobs, and the first collision is looked for in both when it's weeks away.
   The list's "Again at" and its pictures are only read back for chosen jobs.
@@ -185,9 +186,9 @@ Where a printed page breaks isn't tested.
 - No run is cut to less than a minute, so a dial of one minute has no cut to try. § 4 and § 5 still
   work out how much too long the runs are. If no new interval for either job alone will do, the answer
   and § 5 say so, and have no button.
-- A job may outlast its own interval. The page warns of it, and counts only collisions between the
-  two jobs, one for each pair of runs. If it gives way, a run that misses the other job is on time,
-  and none can be held.
+- A job may outlast its own interval. The answer and § 3 warn of it by name, whoever gives way, but
+  the page counts only collisions between the two jobs, one for each pair of runs. If it gives way, a
+  run that misses the other job is on time, and none can be held.
 - While neither job gives way, the wait's field is disabled, and keeps its figure for the next choice.
 - § 7 lists one pattern, from the first run that's still going or yet to come when the other job
   begins. Skips at its two ends have separate rows, but the longest time between starts spans both.

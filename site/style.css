@@ -100,6 +100,7 @@ h2 { margin: 0 0 0.4rem; font-size: 1.2rem; font-variant: small-caps; letter-spa
 .answer { min-height: 17rem; padding-bottom: 0.75rem; outline: none }
 .answer h2, .answer strong { color: var(--red) }
 .answer.is-clear :is(h2, strong) { color: var(--green) }
+.answer .caution { margin-top: 0.6rem; font-style: italic }
 .verdict { font-size: clamp(1.3rem, 4.6cqi, 1.85rem); line-height: 1.25; min-height: 2lh }
 
 .article {

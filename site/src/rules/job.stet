@@ -40,6 +40,9 @@ pub fn Job.start_of(self, run: Int) -> Int { @start + run * @interval }
 
 pub fn Job.end_of(self, run: Int) -> Int { @start_of(run) + @length }
 
+// Whether each run is still going when the next starts. That's no collision, which takes both jobs.
+pub fn Job.runs_into_itself(self) -> Bool { @length > @interval }
+
 pub fn Job.runs_started_before(self, time: Int) -> Int {
   claim result >= 0 and time <= begins(self, result)
   claim result == 0 or begins(self, result - 1) < time

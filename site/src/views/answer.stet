@@ -34,6 +34,13 @@ pub view Answer() {
       <p>"The whole pattern lasts {words.span(desk.whole.length)}, and is clear throughout."</p>
       <TrialNote/>
     }
+    for side in Side.all {
+      if desk.jobs.job(side).runs_into_itself() {
+        <p class="caution">
+          "Take care: " <Name side={side}/> " is still running when its own next run starts."
+        </p>
+      }
+    }
   </section>
 }
 

@@ -120,3 +120,8 @@ test "whatever the answer is, it and § 3 warn of just the jobs that have two ru
   expect sentences(tab, 3)[..2].map(text => text.contains("its own next run"))
     == [is_ever_doubled(a), is_ever_doubled(b)]
 }
+
+test "if both jobs run into themselves, the answer names each" {
+  expect open_tab("/?a=1,2,0,One&b=1,3,0,Two").texts(css(".answer p"))[2..]
+    == [runs_into_itself("One"), runs_into_itself("Two")]
+}

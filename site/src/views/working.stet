@@ -101,7 +101,7 @@ view Placement(side: Side) {
     } else {
       "Its arc ends at {arc.end(desk.turn).with_commas()}."
     }
-    if placed.length > placed.interval {
+    if placed.runs_into_itself() {
       " " <em class="caution">"Take care: it is still running when its own next run starts."</em>
     }
   </p>
