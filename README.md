@@ -44,6 +44,7 @@ smallest delay rounded up.
    gives. Its button changes only that job's first start.
 9. No two starts in a row of a job that gives way are further apart than § 7 says, and some two are
    just that far apart. Every start counts, from the job's first.
+10. A swipe that scrolls the page changes no figure.
 
 The third is part of the definition of a collision, in site/src/rules/job.stet. The proofs go by
 that definition, which compares two runs and knows nothing of dials.
@@ -165,6 +166,8 @@ wait are part of their types, and are checked at run time wherever they aren't p
   giving way is offered only while neither job does.
 - That "Put it back" restores all that a button changed, and that a delay, a round start, a cut or a
   new interval leaves the choice of who gives way, and the wait, alone.
+- That a swipe which scrolls changes no figure. site/src/touch.tests draws swipes from all over the
+  sliders and the dial, on an emulated touch screen. No real phone has been tried.
 - Reading and writing times, typing, dragging, names, links, Back, and fitting a phone or the width
   of a sheet of paper.
 
@@ -175,6 +178,8 @@ Where a printed page breaks isn't tested.
 - Time is in whole minutes from the midnight that begins day 1, with no time zones or summer time.
   An interval or a run is from a minute to a week, and a first start is on days 1 to 7. The sliders
   stop at round numbers, and the one for a run ends at a day. Anything else can be typed.
+- A swipe up or down scrolls, unless it begins on an arc or its knob. A finger moves a slider by a tap,
+  or by sliding sideways. A mouse can pick up an arc anywhere on its ring, but a finger or a pen can't.
 - An arrow key takes a slider to the nearest stop in its direction. If there's none, the figure stays.
 - A job doesn't run before its first start, so nothing collides until both have begun.
 - Either job may be delayed. The answer gives the shorter wait, and in a tie the second job waits.

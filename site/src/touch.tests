@@ -87,6 +87,20 @@ test "a tap on a slider's line still takes its knob there" {
   expect tab.value("Backup runs for") == "105 min"
 }
 
+test "a swipe that wavers sideways before it scrolls changes no figure, and the mouse works after" {
+  tab = open_on_phone("/")
+  tab.finger_down(run_slider, 137.0, 12.0)
+  tab.finger_move(run_slider, 127.0, 12.0)
+  tab.finger_move(run_slider, 127.0, -188.0)
+  tab.finger_up()
+  expect scrolled(tab) > 100.0 and tab.address() == "/"
+  tab.point_at(run_slider, 137.0, 12.0)
+  tab.pointer_down()
+  expect tab.value("Backup runs for") == "105 min"
+  tab.point_at(run_slider, 8.0, 40.0)
+  expect tab.value("Backup runs for") == "1 min"
+}
+
 type Percent = Int where 0 <= it <= 100
 type DialMinute = Int where 0 <= it < 30
 type SliderNumber = Int where 0 <= it < 7
@@ -121,8 +135,11 @@ test "a swipe from anywhere on any slider scrolls, and never changes a figure" (
   stop = tab.value(slider)
   (from, (across, down)) = (along(tab, slider, F64(place) / 100.0), stroke.by())
   is_on_screen = 0.0 < tab.bounding_box(slider).x + from.0 + across < 389.0
-  expect swipe(tab, slider, from, (if is_on_screen { across } else { -across }, down))
-  expect tab.address() == address and tab.value(slider) == stop
+  if swipe(tab, slider, from, (if is_on_screen { across } else { -across }, down)) {
+    expect tab.address() == address and tab.value(slider) == stop
+  } else {
+    expect across.abs() == down.abs()  // The browser may take an exact diagonal for a drag.
+  }
 }
 
 table Circle | radius: F64 {

@@ -1,13 +1,11 @@
 .dial { margin: 0.25rem 0 0 }
 
-/* The dial takes the height that the fields leave, so that both stay in sight. On a phone, it
-   leaves room at its sides for a thumb to scroll by. */
+/* The dial takes the height that the fields leave, so that both stay in sight. */
 svg {
   display: block;
   width: min(100%, 78vw, clamp(17rem, 100svh - 30rem, 28rem));
   margin: 0 auto;
   overflow: visible;
-  touch-action: none;
   user-select: none;
 }
 
@@ -27,6 +25,10 @@ text { fill: var(--ink); font-size: 17px; text-anchor: middle; dominant-baseline
 .arc { fill: var(--job-wash); stroke: var(--ink) }
 .ring:focus-visible .arc { stroke-width: 3 }
 .knob { fill: var(--paper); stroke: var(--ink) }
+
+/* Chromium ignores touch-action on what's inline, as shapes are. */
+.grasp { display: block; touch-action: none }
+.handle { fill: transparent }
 
 .shared, .suggested, .knob { pointer-events: none }
 .shared { fill: url(#hatching); stroke: var(--red) }

@@ -156,12 +156,14 @@ table key_step(key: Str) -> Int? {
   else                       => none
 }
 
-// The whole ring can be picked up, since a short run on a long dial is only a hairline.
+// A short run on a long dial is only a hairline, so a mouse can pick up the whole ring. A finger
+// scrolls from the bare groove, and has a handle under the knob instead.
 view Ring(side: Side, on.press) {
   live arc = arc_of(desk.jobs.job(side), desk.turn)
 
   (inner, outer) = ring(side)
   radius = (inner + outer) / 2
+  (x, y) = point(middle(@arc, desk.turn), F64(radius))
 
   <g
     class="ring job-{side.name}"
@@ -171,7 +173,6 @@ view Ring(side: Side, on.press) {
     aria-valuemin="0"
     aria-valuemax={desk.turn - 1}
     aria-valuenow={@arc.from}
-    on.pointerdown={on.press()}
     on.keydown={
       if key_step(event.key) is some(step) and not (event.alt or event.meta or event.ctrl) {
         event.prevent_default()
@@ -179,8 +180,12 @@ view Ring(side: Side, on.press) {
       }
     }
   >
-    <circle class="groove" r={radius} stroke-width={outer - inner}/>
-    <path class="arc" d={band(@arc, desk.turn, inner, outer)}/>
+    <circle class="groove" r={radius} stroke-width={outer - inner} on.pointerdown={if not (event.touch or event.pen) { on.press() }}/>
+    // Preventing the move stops the scroll in a browser that has no touch-action for shapes.
+    <g class="grasp" on.pointerdown={on.press()} on.touchmove.prevent={}>
+      <path class="arc" d={band(@arc, desk.turn, inner, outer)}/>
+      <circle class="handle" cx={x} cy={y} r={(outer - inner) / 2}/>
+    </g>
   </g>
 }
 
