@@ -49,7 +49,7 @@ test "an entry that can't be read is explained, and leaves the working as it was
     == ["Write 45 or 1 h 30, from a minute to a week. The working still uses 90 min."]
   expect verdict(tab) == first_verdict
   tab.press("tab")
-  expect tab.value("Backup repeats every") == "90 min" and tab.count(css(".hint")) == 0
+  expect tab.value("Backup repeats every") == "20000" and tab.count(css(".hint")) == 1
 }
 
 test "Enter tidies an entry, and Escape takes one back" {

@@ -46,7 +46,7 @@ test "a comma may set off thousands, and nothing else" {
   tab = open_tab("/")
   tab.type("Backup repeats every", typed)
   expect tab.is_visible(css(".hint")) == (kept == "90 min")
-  tab.press("tab")
+  tab.press(if kept == "90 min" { "escape" } else { "tab" })
   expect tab.value("Backup repeats every") == kept
 }
 
@@ -72,7 +72,7 @@ test "a wait may be from nothing to a week" {
   tab = open_tab("/?way=b,5&a=60,5,0,One&b=60,5,0,Two")
   tab.type("Two may wait", typed)
   expect tab.is_visible(css(".hint")) == (kept == "5 min")
-  tab.press("tab")
+  tab.press(if kept == "5 min" { "escape" } else { "tab" })
   expect tab.value("Two may wait") == kept
 }
 
