@@ -45,6 +45,7 @@ smallest delay rounded up.
 9. No two starts in a row of a job that gives way are further apart than § 7 says, and some two are
    just that far apart. Every start counts, from the job's first.
 10. A swipe that scrolls the page changes no figure.
+11. The working uses the figure that each field shows, or a hint beside the field says which it uses.
 
 The third is part of the definition of a collision, in site/src/rules/job.stet. The proofs go by
 that definition, which compares two runs and knows nothing of dials.
@@ -168,6 +169,8 @@ wait are part of their types, and are checked at run time wherever they aren't p
   new interval leaves the choice of who gives way, and the wait, alone.
 - That a swipe which scrolls changes no figure. site/src/touch.tests draws swipes from all over the
   sliders and the dial, on an emulated touch screen. No real phone has been tried.
+- That each field shows the figure in use or has its hint. site/src/hints.tests looks after each of a
+  drawn series of steps, and measures what the hints cover.
 - Reading and writing times, typing, dragging, names, links, Back, and fitting a phone or the width
   of a sheet of paper.
 
@@ -208,7 +211,11 @@ Where a printed page breaks isn't tested.
   it means that neither job gives way.
 - A comma in an interval, a run or a wait may only set off thousands, so `1,440` is read and `1,5`
   isn't.
-- A figure that can't be read is dropped when its field is left.
+- Text that can't be read stays in its field, marked as wrong and with its hint, on paper too. They go
+  when it's corrected, at Escape in the field, when that figure changes some other way, or when the
+  field is disabled. So they outlast a change to an example that has the same figure there.
+- A hint floats while its text is first typed. Once the field is left it takes room of its own, and
+  covers nothing. It neither takes nor gives up that room in the middle of a press or a drag.
 - Changes in a row to one figure are a single step for Back, until the pointer is next pressed.
 
 ## The code

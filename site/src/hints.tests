@@ -146,15 +146,16 @@ fn Step.take_in(self, tab: BrowserTab, edit left: Map<Blank, Text>) {
 }
 
 test "each field shows the figure that the working uses, or keeps her text and says which it uses" (
-  steps: List<Step>,
+  steps: [Step; 10],
 ) {
   set_time_limit(2m)
   tab = open_tab("/?way=b,10&a=90,14,0,Backup&b=120,10,38,Report")
   var left = Map<Blank, Text>()
   for step in steps {
     step.take_in(tab, edit left)
+    worked = in_address(tab)
     for blank in Blank.all {
-      (field, used) = (css(blank.input()), blank.figure(in_address(tab)))
+      (field, used) = (css(blank.input()), blank.figure(worked))
       hint = tab.texts(css(blank.hint()))
       expect (tab.attribute(field, "aria-invalid") == "true") == left.has(blank)
       if left.get(blank) is some(text) {

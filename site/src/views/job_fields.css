@@ -90,6 +90,15 @@ input::-moz-range-thumb { border: 1px solid var(--job-ink); background: var(--jo
   pointer-events: none;
 }
 
+/* Once its field is left, it takes room of its own, and covers nothing. */
+.hint.has-room { position: static; margin: 0 0 0.35rem }
+.hint.is-gone { visibility: hidden }
+
+@media print {
+  .amount { break-inside: avoid }
+  .hint { position: static; margin: 0 0 0.35rem }
+}
+
 @media (max-width: 30rem) {
   label { grid-template-columns: minmax(0, 1fr); line-height: 1.25 }
   label :is(input, select) { text-align: left }

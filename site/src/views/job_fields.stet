@@ -1,4 +1,5 @@
 import ../desk
+import ../pointer
 import ../problem { max_name_length, neither }
 import ../quantity { Field, Quantity }
 import ../rules/schedule { Side }
@@ -59,8 +60,9 @@ pub view ChoiceFields() {
   </div>
 }
 
-// Text that's being typed over the amount `before`.
-data Draft { text: Text, before: Int }
+// Text that's typed over the amount `before`. It `has_stayed` if she left it when it couldn't be
+// read.
+data Draft { text: Text, before: Int, has_stayed: Bool }
 
 fn Draft.amount(self, which: Field) -> Int { which.read(@text) else @before }
 
@@ -68,16 +70,53 @@ fn Draft.amount(self, which: Field) -> Int { which.read(@text) else @before }
 view AmountField(which: Field, whose: Str, amount: Int, is_disabled: Bool = false, on.set: Int) {
   var typed: Draft? = none
 
+  // The hint that the page has made room for.
+  var room: Text? = none
+
   live label = "{whose} {which.label}"
 
   // A draft lapses if something else changes the amount, so the field never contradicts the page.
-  live draft = if @typed is some(typed) and typed.amount(which) == amount { @typed } else { none }
+  live draft = if @typed is some(typed) and typed.amount(which) == amount and not is_disabled {
+    @typed
+  } else {
+    none
+  }
+
   live is_unreadable = @draft is some(draft) and which.read(draft.text) is none
+  live hint = if @is_unreadable {
+    "{which.hint} The working still uses {which.write(amount)}."
+  } else {
+    none
+  }
+
+  live has_stayed = @is_unreadable and @draft?.has_stayed == true
+
+  // A draft that has lapsed doesn't come back with its amount.
+  task forget {
+    restart on amount, is_disabled
+
+    @typed = @draft
+  }
+
+  task make_room {
+    run while not pointer.is_pressed
+    restart on @has_stayed
+
+    @room = if @has_stayed { @hint } else { none }
+  }
 
   fn type_in(text: Str) {
-    next = Draft { text, before: @draft?.before else amount }
+    next = Draft { text, before: @draft?.before else amount, has_stayed: @has_stayed }
     on.set(next.amount(which))
     @typed = next
+  }
+
+  fn leave() {
+    @typed = if @is_unreadable {
+      @draft.map(draft => Draft { ..draft, has_stayed: true })
+    } else {
+      none
+    }
   }
 
   fn give_up() {
@@ -98,14 +137,27 @@ view AmountField(which: Field, whose: Str, amount: Int, is_disabled: Bool = fals
         spellcheck="false"
         value={@draft?.text else which.write(amount)}
         on.input={type_in(value)}
-        on.blur={@typed = none}
+        on.blur={leave()}
         on.keydown.enter={if not @is_unreadable { @typed = none }}
         on.keydown.escape={give_up()}
       />
     </label>
-    <Slider which={which} label={@label} amount={amount} is_disabled={is_disabled} on.set={on.set(value)}/>
-    if @is_unreadable {
-      <p class="hint" role="status">"{which.hint} The working still uses {which.write(amount)}."</p>
+    <Slider
+      which={which}
+      label={@label}
+      amount={amount}
+      is_disabled={is_disabled}
+      on.set={on.set(value)}
+    />
+    if (@hint else @room) is some(text) {
+      <p
+        class="hint"
+        class.has-room={@room is not none}
+        class.is-gone={@hint is none}
+        role="status"
+      >
+        {text}
+      </p>
     }
   </div>
 }
@@ -120,7 +172,11 @@ view Slider(which: Field, label: Str, amount: Int, is_disabled: Bool, on.set: In
   var finger: Finger? = none
 
   fn move_to(stop: Int) {
-    if @finger is some(finger) { @finger = Finger { ..finger, stop } } else { on.set(which.stops()[stop]) }
+    if @finger is some(finger) {
+      @finger = Finger { ..finger, stop }
+    } else {
+      on.set(which.stops()[stop])
+    }
   }
 
   // In a tie the browser may yet scroll, so sideways has to win by a pixel.
