@@ -7,20 +7,41 @@ import { createServer } from "node:http";
 import { tmpdir } from "node:os";
 import { join } from "node:path";
 
-const addresses = ["/"];
+// Between them these have every article and picture, both of the hub's states, and the warnings.
+const addresses = [
+  "/",
+  "/?a=60,12,0,Import&b=40,8,12,Reindex",
+  "/?way=b,60&a=1440,90,120,Backup&b=15,5,5,Sync",
+  "/?a=15,20,0,A&b=1440,30,150,B",
+];
 
 // Runs in the page. Gives each part's name, its box, and WCAG's least contrast for it.
 function partsToSee() {
+  const [forText, forMarks] = [4.5, 3];
   const parts = [];
-  for (const text of document.querySelectorAll(".dial text")) {
-    parts.push([`"${text.textContent}"`, text.getBoundingClientRect(), 4.5]);
+
+  // A disabled control's words are meant to be faint.
+  const texts = document.createTreeWalker(document.querySelector("main"), NodeFilter.SHOW_TEXT);
+  while (texts.nextNode()) {
+    const { data, parentElement } = texts.currentNode;
+    if (!/[\p{L}\p{N}×→]/u.test(data) || parentElement.closest(":disabled, .sr-only")) continue;
+    const range = new Range();
+    range.selectNode(texts.currentNode);
+    const box = range.getBoundingClientRect();
+    if (box.width > 0) parts.push([`"${data}"`, box, forText]);
   }
 
-  for (const slider of document.querySelectorAll("[type=range]")) {
-    // This is clear of the knob, and between two ticks.
-    const { x, y, width, height } = slider.getBoundingClientRect();
-    const bare = x + width * (slider.value / slider.max < 0.5 ? 0.82 : 0.17);
-    parts.push([`the line of ${slider.ariaLabel}`, { x: bare, y: y + height / 4, width: 2, height: height / 2 }, 3]);
+  // Each of these boxes holds one mark, and keeps off the borders and marks around it.
+  for (const control of document.querySelectorAll(".question :is([type=range], select)")) {
+    const { x, y, width } = control.getBoundingClientRect();
+    const share = control.value / control.max;
+    const marks = control.type === "range"
+      ? { line: [width * (share < 0.5 ? 0.82 : 0.17), 6, 2, 12], knob: [7 + share * (width - 16), 2, 2, 8] }
+      : { arrow: [width - 16, 6, 14, 12] };
+    for (const [mark, [left, top, across, down]] of Object.entries(marks)) {
+      const box = { x: x + left, y: y + top, width: across, height: down };
+      parts.push([`the ${mark} of ${control.ariaLabel}`, box, forMarks]);
+    }
   }
 
   return parts;
