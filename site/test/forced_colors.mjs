@@ -27,8 +27,11 @@ function partsToSee() {
     if (!/[\p{L}\p{N}×→]/u.test(data) || parentElement.closest(":disabled, .sr-only")) continue;
     const range = new Range();
     range.selectNode(texts.currentNode);
-    const box = range.getBoundingClientRect();
-    if (box.width > 0) parts.push([`"${data}"`, box, forText]);
+
+    // The edge of the box may be off the text's own background.
+    const { x, y, width, height } = range.getBoundingClientRect();
+    const box = { x: x + 1, y: y + 1, width: width - 2, height: height - 2 };
+    if (width > 0) parts.push([`"${data}"`, box, forText]);
   }
 
   // Each of these boxes holds one mark, and keeps off the borders and marks around it.
