@@ -18,6 +18,7 @@ tried in Chromium.
     stet run --watch    # serves the page, and needs Node 22.15 or later
     stet prove          # proves the claims
     stet test           # runs the tests, some of them in Chromium
+    stet test --scripts # also looks at the built page in high-contrast themes
     stet release        # writes the site to site/dist
 
 ## An open question
@@ -171,6 +172,8 @@ wait are part of their types, and are checked at run time wherever they aren't p
   sliders and the dial, on an emulated touch screen. No real phone has been tried.
 - That each field shows the figure in use or has its hint. site/src/hints.tests looks after each of a
   drawn series of steps, and measures what the hints cover.
+- That the page's words, the dial's numerals, the sliders and the menu's arrow can be seen with forced
+  colors. site/test/forced_colors.mjs measures their contrast in Chromium's dark and light themes.
 - Reading and writing times, typing, dragging, names, links, Back, and fitting a phone or the width
   of a sheet of paper.
 
@@ -205,6 +208,7 @@ Where a printed page breaks isn't tested.
 - A printed list starts at its first row, whatever the screen shows, and has no paging controls. After
   100 rows it says how many collisions are left out, and their minutes, so that it still adds up.
   § 7 gives the runs skipped and held and the minutes waited in the rows that it leaves out.
+- In a high-contrast theme, the dial's face and the timelines keep their own paper and inks.
 - A name is cut at 24 characters. A blank one is read as "Job A" or "Job B", and two that differ only
   in what doesn't show get those letters after them.
 - A link that has lost any of its figures opens the first example, and says so. One with no choice in

@@ -207,6 +207,11 @@ h2 { margin: 0 0 0.4rem; font-size: 1.2rem; font-variant: small-caps; letter-spa
   .title p, .title nav { font-size: 0.92rem; column-gap: 0.75rem }
 }
 
+/* In a high-contrast theme, Stet's look sets the current example on the theme's highlight. */
+@media (forced-colors: active) {
+  .title a[aria-current] { color: HighlightText; text-decoration-color: HighlightText }
+}
+
 @media screen {
   .paper-only { display: none }
 }

@@ -15,6 +15,11 @@ text { fill: var(--ink); font-size: 17px; text-anchor: middle; dominant-baseline
 .hub .state { fill: var(--red); font-weight: 700; font-style: normal }
 .hub .state.is-clear { fill: var(--green) }
 
+/* A high-contrast theme leaves the face its colors, but the numerals stand outside it, on the page. */
+@media (forced-colors: active) {
+  .numeral { fill: CanvasText }
+}
+
 .rim { fill: #fcf7e9; stroke: var(--ink); stroke-width: 2 }
 .line { fill: none; stroke: var(--ink); stroke-width: 0.8 }
 

@@ -103,3 +103,19 @@ input::-moz-range-thumb { border: 1px solid var(--job-ink); background: var(--jo
   label { grid-template-columns: minmax(0, 1fr); line-height: 1.25 }
   label :is(input, select) { text-align: left }
 }
+
+/* A high-contrast theme drops gradients, which are all that a slider's line and the arrow are. */
+@media (forced-colors: active) {
+  input[type="range"] {
+    --job-ink: currentColor;
+    --job-wash: currentColor;
+    --rule: currentColor;
+    --ring: Highlight;
+
+    color: CanvasText;
+    forced-color-adjust: none;
+  }
+
+  input[type="range"]:disabled { color: GrayText; opacity: 1 }
+  .choice select { padding-right: 0; appearance: auto }
+}
