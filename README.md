@@ -9,26 +9,17 @@ its runs are held or skipped.
 Enter how often each job repeats, how long it runs and when it first starts, or take one of the six
 examples. Below the jobs, choose who gives way and how long it may wait. Type (`90`, `1h30`,
 `day 2, 04:30`, `04:30 on day 2`), drag a slider, or drag an arc on the dial. The arrow keys move an
-arc by a minute, and Escape gives up a drag or a typed figure. Each remedy has a button that tries
-it. The problem is kept in the address, so a link shares it and Back undoes a change.
+arc by a minute, and Escape gives up the drag of an arc or a typed figure. Each remedy has a button
+that tries it. The problem is kept in the address, so a link shares it and Back undoes a change.
 
-It's written in Stet and needs no server. Stet's pages are experimental, and this one has only been
-tried in Chromium.
+It's written in Stet and has no server of its own. It needs a host of plain files, and doesn't open
+from a file. Stet's pages are experimental, and this one has only been tried in Chromium.
 
     stet run --watch    # serves the page, and needs Node 22.15 or later
     stet prove          # proves the claims
     stet test           # runs the tests, some of them in Chromium
     stet test --scripts # also looks at the built page in high-contrast themes
     stet release        # writes the site to site/dist
-
-## An open question
-
-Rounding a start up to a five-minute mark can take a job past a narrow gap, and into the other job.
-With One every 60 minutes for 16 from 00:00, and Two every 60 for 42 from 00:05, Two is clear from
-00:16 to 00:18, and collides at 00:20. Offering that would break rules 2 and 4 below, so the page
-warns against it, and gives it no button. Where the dial isn't a multiple of five minutes, some later
-mark is always clear. Should the page offer that one? For now it doesn't, since that's no longer the
-smallest delay rounded up.
 
 ## The rules that it keeps
 
@@ -74,8 +65,15 @@ The owner has also decided these:
   end in 0 or 5. § 5 offers each job's, and the answer that of the job that it delays. A start that's
   already on a mark gets no second offer. The cuts, the new intervals, the offers to give way and § 7's
   best delay aren't rounded.
+- Rounding can take a job past a narrow gap, and into the other job. The page then warns against that
+  round start, gives it no button, and offers no later mark.
+- A round start past day 7 is entered like any other delay, so what's entered is off the marks if the
+  interval isn't a multiple of five minutes.
 - "Put it back" restores all that a button changed. A delay, a round start, a cut or a new interval
   leaves the choice of who gives way, and the wait, alone.
+- A remedy's note goes when the jobs, the choice or the wait next change, and may return when the same
+  figures do.
+- Escape gives up the drag of an arc, and not of a slider.
 
 **Proved,** for any two jobs that the page accepts and all their runs, however late:
 
@@ -191,9 +189,8 @@ Where a printed page breaks isn't tested.
 - Either job may be delayed. The answer gives the shorter wait, and in a tie the second job waits.
 - If a drag or a delay would take a first start outside days 1 to 7, the job's nearest run within
   them becomes its first. So dragging a 90-minute job back from 00:00 gives 01:29.
-- A round start past day 7 is entered like any other delay, so what's entered is off the marks if the
-  interval isn't a multiple of five minutes. If the run before it is past day 7 too, the last run of
-  day 7 is entered, and the note says so.
+- If a round start and the run before it are both past day 7, the last run of day 7 is entered, and
+  the note says so.
 - No run is cut to less than a minute, so a dial of one minute has no cut to try. § 4 and § 5 still
   work out how much too long the runs are. If no new interval for either job alone will do, the answer
   and § 5 say so, and have no button.
@@ -204,7 +201,6 @@ Where a printed page breaks isn't tested.
 - § 7 lists one pattern, from the first run that's still going or yet to come when the other job
   begins. Skips at its two ends have separate rows, but the longest time between starts spans both.
 - § 7 counts runs and § 6 counts collisions, so § 6 has more if one run meets several.
-- A remedy's note goes when the jobs, the choice or the wait next change.
 - A printed list starts at its first row, whatever the screen shows, and has no paging controls. After
   100 rows it says how many collisions are left out, and their minutes, so that it still adds up.
   § 7 gives the runs skipped and held and the minutes waited in the rows that it leaves out.
