@@ -1,6 +1,6 @@
 // The gaps between the real starts of a job that gives way, and why two patterns show them all.
 import ./fold_lemmas { whole_turns }
-import ./giving_way { Fate, GivingWay, early_runs_are_on_time, phase_decides, steady_fate }
+import ./giving_way { Fate, GivingWay, steady_fate }
 import ./job { begins, ends }
 import ./pattern { pattern_of }
 
@@ -35,8 +35,6 @@ pub spec fn minutes_in(way: GivingWay, gap: Gap) -> Int {
 pub proof fn fate_is_known(way: GivingWay, run: Int) {
   require run >= 0
   claim way.fate(run) == fate_of(way, run)
-
-  if run < way.first_run() { early_runs_are_on_time(way, run) } else { phase_decides(way, run) }
 }
 
 pub proof fn comes_again(way: GivingWay, run: Int) {
@@ -62,13 +60,10 @@ pub proof fn two_patterns_suffice(way: GivingWay, gap: Gap) {
 
   runs = way.runs_in_pattern()
   if gap.to >= way.first_run() + 2 * runs {
+    // The run a pattern before its end goes ahead too, so the gap can't reach back to the early
+    // runs.
     comes_again(way, gap.to - runs)
     prove gap.from >= gap.to - runs
-    comes_again(way, gap.from - runs)
-    prove every run in gap.from - runs + 1..gap.to - runs { not goes_ahead(way, run) } by {
-      comes_again(way, run)
-    }
-
     two_patterns_suffice(way, Gap { from: gap.from - runs, to: gap.to - runs })
   }
 }

@@ -180,7 +180,12 @@ view Ring(side: Side, on.press) {
       }
     }
   >
-    <circle class="groove" r={radius} stroke-width={outer - inner} on.pointerdown={if not (event.touch or event.pen) { on.press() }}/>
+    <circle
+      class="groove"
+      r={radius}
+      stroke-width={outer - inner}
+      on.pointerdown={if not (event.touch or event.pen) { on.press() }}
+    />
     // Preventing the move stops the scroll in a browser that has no touch-action for shapes.
     <g class="grasp" on.pointerdown={on.press()} on.touchmove.prevent={}>
       <path class="arc" d={band(@arc, desk.turn, inner, outer)}/>
