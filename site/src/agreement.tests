@@ -1,8 +1,9 @@
 // Reads the whole page back for generated jobs, and compares it with a walk through their minutes.
 import test_tabs { BrowserTab, css, open_tab }
+import ./dial_reader { band_minutes, band_radius }
 import ./reader {
-  all_clear, amounts, band_minutes, band_radius, figures, job_in_fields, listed_rows, neither_helps,
-  open_jobs, sentences, verdict,
+  all_clear, amounts, figures, job_in_fields, listed_rows, neither_helps, note, open_jobs, put_back,
+  sentences, verdict,
 }
 import ./rules/everyday { EverydayJobs }
 import ./rules/job { Job, day, hour, week }
@@ -134,8 +135,8 @@ fn try_remedy(tab: BrowserTab, button: Str, entered: [Job]) -> List<Job> {
     }
   }
 
-  expect tab.texts(css(".answer .trial span")) == changes
-  tab.click(css(".answer button", text: "Put it back"))
+  expect note(tab) == changes
+  put_back(tab)
   expect jobs_in_fields(tab) == entered
   tried
 }

@@ -1,5 +1,5 @@
 import test_tabs { css, open_tab }
-import ./reader { all_clear, first_verdict, open_with, verdict }
+import ./reader { all_clear, first_verdict, open_with, open_with_longest_names, verdict }
 
 with test_tabs
 
@@ -72,7 +72,7 @@ test "the sentences can tell the jobs apart whatever they're called" {
 
 test "the largest problem, with the longest names, fits a phone" {
   set_time_limit(120s)
-  tab = open_tab("/?a=10080,10080,0,{"W".repeat(24)}&b=10079,10080,10079,{"M".repeat(24)}")
+  tab = open_with_longest_names("10080,10080,0", "10079,10080,10079")
   tab.resize(360, 800)
   expect tab.has_text(css(".answer"), "They meet 20,159 times in every 70,553 days.")
   expect tab.has_text(css("#article-1"), "That is about 193 years.")
@@ -101,7 +101,7 @@ test "every kind of answer fits the paper, whichever way it's turned" {
     ("60,12,0", "45,9,35"),
     ("10080,10080,0", "10079,10080,10079"),
   )
-  tab = open_tab("/?a={a},{"W".repeat(24)}&b={b},{"M".repeat(24)}")
+  tab = open_with_longest_names(a, b)
   tab.set_printing(true)
   for width in [480, 700, 1040] {
     tab.resize(width, 1000)
@@ -125,7 +125,7 @@ test "every figure in a margin is clear of its note, and in line with the rest o
     ("1440,1440,0", "1439,1440,0"),
     ("10080,10080,0", "10079,10080,10079"),
   )
-  tab = open_tab("/?a={a},{"W".repeat(24)}&b={b},{"M".repeat(24)}")
+  tab = open_with_longest_names(a, b)
   for width in [320, 700, 1400] {
     tab.resize(width, 800)
     expect not tab.overflows_horizontally(css(".margin, .figure"))
@@ -147,7 +147,7 @@ test "the longest lists of § 7 and the offers fit a phone and the paper, with t
     ("a,10080", "10080,1,0", "10079,20,10020"),
     ("neither,0", "10080,5000,0", "10079,5000,10079"),
   )
-  tab = open_tab("/?way={way}&a={a},{"W".repeat(24)}&b={b},{"M".repeat(24)}")
+  tab = open_with_longest_names(a, b, way: way)
   for (width, is_printing) in [(360, false), (480, true), (700, true)] {
     tab.set_printing(is_printing)
     tab.resize(width, 800)

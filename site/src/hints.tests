@@ -1,10 +1,10 @@
 // What becomes of a figure that can't be read.
 import test_tabs { BrowserTab, css, open_tab }
+import ./dial_reader { face }
 import ./examples
-import ./link
 import ./problem { Problem }
 import ./quantity { Field }
-import ./reader { first_verdict, verdict }
+import ./reader { first_verdict, problem_in, verdict }
 
 with test_tabs
 
@@ -79,19 +79,6 @@ fn Blank.figure(self, entered: Problem) -> Int {
   }
 }
 
-// The problem that the page is working.
-fn in_address(tab: BrowserTab) -> Problem {
-  parameters = tab.address().trim_prefix("/?").split('&').list()
-  values = ["a=", "b=", "way="].map(name => {
-    parameters
-      .filter_map(it => it.strip_prefix(name))
-      .first()
-      .map(it => it.percent_decode_lenient().utf8_lossy())
-  })
-
-  link.read(values[0] else "", values[1] else "", way: values[2]) else panic("the page wrote it")
-}
-
 table Typo | text: Str {
   decimal  | "1.5h"
   too_long | "99999"
@@ -123,7 +110,7 @@ fn Step.take_in(self, tab: BrowserTab, edit left: Map<Blank, Text>) {
     return
   }
 
-  before = in_address(tab)
+  before = problem_in(tab)
   match self {
     :mistype(blank, typo) => tab.type(css(blank.input()), typo.text)
     :correct(blank, few) => tab.type(css(blank.input()), blank.field.write(14 + few))
@@ -136,7 +123,7 @@ fn Step.take_in(self, tab: BrowserTab, edit left: Map<Blank, Text>) {
     :take_example(few) => tab.click(examples.all[few].title)
   }
 
-  after = in_address(tab)
+  after = problem_in(tab)
   left.retain(
     (blank, _) => blank.figure(after) == blank.figure(before)
       and not tab.is_disabled(css(blank.input()))
@@ -153,7 +140,7 @@ test "each field shows the figure that the working uses, or keeps her text and s
   var left = Map<Blank, Text>()
   for step in steps {
     step.take_in(tab, edit left)
-    worked = in_address(tab)
+    worked = problem_in(tab)
     for blank in Blank.all {
       (field, used) = (css(blank.input()), blank.figure(worked))
       hint = tab.texts(css(blank.hint()))
@@ -212,14 +199,13 @@ test "the dial keeps still under a drag that takes a hint away" {
   tab.resize(1280, 1000)
   tab.type("Report first starts", "soon")
   tab.press("tab")
-  face = css(".dial svg")
-  place = tab.bounding_box(face)
+  place = tab.bounding_box(face())
   expect hints(tab).size == 1
-  tab.point_at(face, 41.5, 93.2)  // Minute 13.
+  tab.point_at(face(), 41.5, 93.2)  // Minute 13.
   tab.pointer_down()
-  tab.point_at(face, -75.8, 68.3)  // Minute 19.
+  tab.point_at(face(), -75.8, 68.3)  // Minute 19.
   expect tab.value("Report first starts") == "00:44" and hints(tab) == []
-  expect tab.bounding_box(face) == place
+  expect tab.bounding_box(face()) == place
   tab.pointer_up()
-  expect tab.bounding_box(face).y < place.y
+  expect tab.bounding_box(face()).y < place.y
 }

@@ -1,28 +1,16 @@
 import test_tabs { css, open_tab }
 import ./examples
-import ./reader { all_clear, first_verdict, verdict }
-
-// What the page makes of an address.
-fn opened(address: Str) -> Problem? {
-  parameters = address.trim_prefix("?").split('&').list()
-  values = ["a=", "b="].map(name => {
-    found = parameters.filter_map(parameter => parameter.strip_prefix(name)).join("")
-    found.percent_decode_lenient().utf8_lossy()
-  })
-
-  way = parameters.filter_map(parameter => parameter.strip_prefix("way=")).first()
-  read(values[0], values[1], way: way.map(text => "{text}"))
-}
+import ./reader { all_clear, first_verdict, open_copied_link, problem_at, verdict }
 
 // The address is the only place where the reader's work is kept.
 test "every problem is read back from its address" (entered: Problem) {
-  expect opened("{write(entered)}") == entered
+  expect problem_at("{write(entered)}") == entered
 }
 
 test "an address that's cut off anywhere never opens as other jobs" (entered: Problem) {
   address = "{write(entered)}"
   for size in 0..address.size {
-    if opened(address.first_bytes(size)) is some(found) {
+    if problem_at(address.first_bytes(size)) is some(found) {
       expect found.schedule == entered.schedule and found.choice == entered.choice
     }
   }
@@ -42,13 +30,13 @@ test "a job that's incomplete or out of range isn't read" {
 test "a link without a choice is written and read as it always was" {
   address = "?a=90,14,0,Backup&b=120,10,38,Report&end"
   expect "{write(examples.all[0].problem)}" == address
-  expect opened(address)?.choice == Choice { giver: none, wait: 0 }
+  expect problem_at(address)?.choice == Choice { giver: none, wait: 0 }
 }
 
 test "a choice that's incomplete or out of range isn't read" {
   jobs = "a=60,5,0,A&b=60,5,0,B"
-  expect opened("?way=b,10080&{jobs}")?.choice == Choice { giver: Side.b, wait: 10_080 }
-  expect opened("?way={each("", "b", "b,", ",5", "c,5", "b,-1", "b,10081", "b,5,5")}&{jobs}")
+  expect problem_at("?way=b,10080&{jobs}")?.choice == Choice { giver: Side.b, wait: 10_080 }
+  expect problem_at("?way={each("", "b", "b,", ",5", "c,5", "b,-1", "b,10081", "b,5,5")}&{jobs}")
     is none
 }
 
@@ -61,7 +49,7 @@ test "a link may have the longest name that a field takes, and no longer" {
 // A test's tab can't compose, so this takes the steps that the field's handler does.
 test "a name that runs past its limit is cut, and the jobs are kept" {
   entered = examples.all[1].problem
-  expect opened("{write(entered.with_name(:a, "x".repeat(25)))}")
+  expect problem_at("{write(entered.with_name(:a, "x".repeat(25)))}")
     == Problem { ..entered, a_name: "x".repeat(24) }
 }
 
@@ -78,9 +66,7 @@ test "the work survives a reload, and a copied link opens it elsewhere" with tes
   tab.type("Report first starts", "0:44")
   tab.type("First job's name", " R&D, 5% + #é ")
   tab.reload()
-  tab.click("Copy a link to this working")
-  address = tab.copied() else panic("nothing was copied")
-  other = open_tab("/?{address.cut('?').1 else ""}", browser: "phone")
+  other = open_copied_link(tab)
   expect other.value("First job's name") == " R&D, 5% + #é " and verdict(other) == all_clear
 }
 

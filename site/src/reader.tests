@@ -1,5 +1,7 @@
 // What the page tests do as its reader.
 import test_tabs { BrowserTab, css, open_tab }
+import ./link
+import ./problem { Problem }
 import ./rules/giving_way { GivingWay }
 import ./rules/job { Job }
 import ./rules/schedule { Side }
@@ -34,6 +36,36 @@ pub fn open_sync(sync: Str, way: Str = "neither,0") -> BrowserTab {
   open_tab("/?way={way}&a=1440,90,120,Backup&b={sync},Sync")
 }
 
+// Opens two jobs such as "60,12,0", with names that are as long and as wide as names can be.
+pub fn open_with_longest_names(a: Str, b: Str, way: Str = "neither,0") -> BrowserTab {
+  open_tab("/?way={way}&a={a},{"W".repeat(24)}&b={b},{"M".repeat(24)}")
+}
+
+// Copies the page's link, and opens it in another browser.
+pub fn open_copied_link(tab: BrowserTab) -> BrowserTab {
+  tab.click("Copy a link to this working")
+  address = tab.copied() else panic("nothing was copied")
+  open_tab("/?{address.cut('?').1 else ""}", browser: "phone")
+}
+
+// What the page makes of an address, which may begin with its "/".
+pub fn problem_at(address: Str) -> Problem? {
+  parameters = address.trim_prefix("/").trim_prefix("?").split('&').list()
+  values = ["a=", "b=", "way="].map(name => {
+    parameters
+      .filter_map(it => it.strip_prefix(name))
+      .first()
+      .map(it => it.percent_decode_lenient().utf8_lossy())
+  })
+
+  link.read(values[0] else "", values[1] else "", way: values[2])
+}
+
+// The problem that the page is working.
+pub fn problem_in(tab: BrowserTab) -> Problem {
+  problem_at(tab.address()) else panic("the address has a problem in it")
+}
+
 pub fn job_in_fields(tab: BrowserTab, name: Str) -> Job? {
   Job {
     interval: try read_span(tab.value("{name} repeats every")),
@@ -50,6 +82,17 @@ pub const first_verdict = "They collide. Start Report 6 minutes later, and they 
 pub const neither_helps =
   "They collide, and neither a start time nor a cut in whole minutes can part them."
 
+// The sentences of a remedy's note, as one `part` of the page has it.
+pub fn note(tab: BrowserTab, part: Str = ".answer") -> List<Text> {
+  tab.texts(css("{part} .trial span"))
+}
+
+pub fn put_back(tab: BrowserTab, part: Str = ".answer") {
+  tab.click(css("{part} button", text: "Put it back"))
+}
+
+pub fn can_put_back(tab: BrowserTab) -> Bool { tab.is_visible("Put it back") }
+
 pub fn sentences(tab: BrowserTab, article: Int) -> List<Text> {
   tab.texts(css("#article-{article} .prose > p"))
 }
@@ -63,33 +106,6 @@ pub fn amounts(tab: BrowserTab, article: Int) -> List<Int> {
   tab.texts(css("#article-{article} .figure")).map(figure => {
     figure.replace("−", "-").replace(" ", "").replace(",", "").to_int() else panic("not a number")
   })
-}
-
-fn outline_numbers(tab: BrowserTab, selector: Str) -> List<F64> {
-  outline = tab.attribute(css(selector), "d") else panic("a band has an outline")
-  outline.split(' ').list().filter_map(word => word.to_float())
-}
-
-// Halfway between a drawn band's edges, which tells what ring it's in.
-pub fn band_radius(tab: BrowserTab, selector: Str) -> F64 {
-  numbers = outline_numbers(tab, selector)
-  (numbers[2] + numbers[18]) / 2.0
-}
-
-// The minutes that a drawn band covers, going clockwise. They're measured from the three points on
-// its outer edge, since its two ends alone can't tell a full turn from none.
-pub fn band_minutes(tab: BrowserTab, selector: Str, dial: Int) -> List<Int> {
-  if tab.count(css(selector)) == 0 { return [] }
-  numbers = outline_numbers(tab, selector)
-  full_turn = 2 * dial  // The middle of a band may be at a half minute.
-  halves = [0, 7, 14].map(at => {
-    degrees = numbers[at + 1].atan2(numbers[at]) * 57.29578 + 450.0
-    (degrees / 360.0 * F64(full_turn)).round().to_int_clamped(0, 2 * full_turn) % full_turn
-  })
-
-  swept =
-    (halves[1] - halves[0]).floor_mod(full_turn) + (halves[2] - halves[1]).floor_mod(full_turn)
-  List.filled_by(swept / 2, at => (halves[0] / 2 + at) % dial)
 }
 
 // The chosen columns of every row in an article's list, which it pages through to the end.

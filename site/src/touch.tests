@@ -1,5 +1,6 @@
 // What a finger does on a phone, where the sliders and the dial lie on the way to the answer.
 import test_tabs { BrowserTab, css, open_blank_tab }
+import ./dial_reader { face }
 import ./dial_shapes { point }
 import ./reader { first_verdict, verdict }
 
@@ -12,8 +13,6 @@ fn open_on_phone(address: Str) -> BrowserTab {
   tab.visit(address)
   tab
 }
-
-fn face() -> Text { css(".dial svg") }
 
 fn scrolled(tab: BrowserTab) -> F64 { -tab.bounding_box(css("html")).y }
 

@@ -2,7 +2,7 @@
 // minutes.
 import test_tabs { BrowserTab, css }
 import ./reader {
-  all_clear, amounts, job_in_fields, listed_rows, open_jobs, open_way, sentences, verdict,
+  all_clear, amounts, job_in_fields, listed_rows, open_jobs, open_way, put_back, sentences, verdict,
 }
 import ./rules/giving_way { GivingWay }
 import ./rules/job { Job, day, hour, week }
@@ -67,7 +67,7 @@ fn check_way(way: GivingWay, giver: Side) {
   tab.click("Try the best delay")
   expect job_in_fields(tab, "Giver") == after.job and job_in_fields(tab, "Other") == way.other
   check_fates(tab, after)
-  tab.click(css("#article-7 button", text: "Put it back"))
+  put_back(tab, part: "#article-7")
   expect job_in_fields(tab, "Giver") == way.job
 }
 
@@ -113,7 +113,7 @@ test "each offer does as it says, and the answer takes the smaller share" (small
     tab.click(css("#offer-{side.name} + button"))
     expect job_in_fields(tab, name) == after.job and tab.value("{name} may wait") == "0 min"
     check_fates(tab, after)
-    tab.click(css("#article-5 button", text: "Put it back"))
+    put_back(tab, part: "#article-5")
     expect job_in_fields(tab, name) == job and tab.value("Who gives way") == "neither"
   }
 

@@ -1,5 +1,5 @@
 import test_tabs { css, open_tab }
-import ../reader { all_clear, neither_helps, open_sync, sentences, verdict }
+import ../reader { all_clear, neither_helps, note, open_sync, put_back, sentences, verdict }
 import ../rules/job { Job }
 import ../rules/model { Early, Few }
 
@@ -11,8 +11,8 @@ test "on a dial of one minute the answer is a new interval, and in a tie the sec
   expect verdict(tab) == "{neither_helps} Run Cleanup every 60 minutes, and no delay is needed."
   tab.click(css(".answer > .try"))
   expect verdict(tab) == all_clear
-  expect tab.texts(css(".answer .trial span")) == ["Cleanup now repeats every 60 minutes, not 61."]
-  tab.click(css(".answer button", text: "Put it back"))
+  expect note(tab) == ["Cleanup now repeats every 60 minutes, not 61."]
+  put_back(tab)
   expect tab.value("Cleanup repeats every") == "61 min"
   expect sentences(tab, 4)[1].contains("They are 9 minutes too long.")
 }
@@ -26,7 +26,7 @@ test "the answer takes the interval that changes less, with the delay that it ne
     == "{neither_helps} Run Export every 60 minutes, and start Cleanup 3 minutes later."
   tab.click(css(".answer > .try"))
   expect verdict(tab) == all_clear
-  expect tab.texts(css(".answer .trial span")) == [
+  expect note(tab) == [
     "Export now repeats every 60 minutes, not 61.",
     "Cleanup now first starts at 00:03, not 00:00.",
   ]

@@ -1,35 +1,22 @@
 import test_tabs { BrowserTab, css, open_tab }
+import ../dial_reader { band_ends, face }
 import ../reader { all_clear, first_verdict, open_with, verdict }
 
 with test_tabs
 
-fn face() -> Text { css(".dial svg") }
-
-// The minutes at which a drawn band begins and ends, measured from its outline.
-fn ends_of(tab: BrowserTab, selector: Str, dial: Int) -> (Int, Int) {
-  outline = tab.attribute(css(selector), "d") else panic("a band has an outline")
-  numbers = outline.split(' ').list().filter_map(word => word.to_float())
-  minutes = [0, 14].map(at => {
-    degrees = numbers[at + 1].atan2(numbers[at]) * 57.29578 + 450.0
-    (degrees / 360.0 * F64(dial)).round().to_int_clamped(0, 2 * dial) % dial
-  })
-
-  (minutes[0], minutes[1])
-}
-
 test "the dial draws both runs, what they share and the suggested delay" {
   tab = open_tab("/")
-  expect ends_of(tab, ".job-a .arc", 30) == (0, 14)
-  expect ends_of(tab, ".job-b .arc", 30) == (8, 18)
-  expect ends_of(tab, ".shared", 30) == (8, 14)
-  expect ends_of(tab, ".suggested", 30) == (14, 24)
+  expect band_ends(tab, ".job-a .arc", 30) == (0, 14)
+  expect band_ends(tab, ".job-b .arc", 30) == (8, 18)
+  expect band_ends(tab, ".shared", 30) == (8, 14)
+  expect band_ends(tab, ".suggested", 30) == (14, 24)
   expect tab.texts(css(".hub text")) == ["30", "minutes round", "6 shared"]
   expect tab.texts(css(".numeral")) == ["0", "5", "10", "15", "20", "25"]
 }
 
 test "arcs that can't fit may overlap twice, and get no suggestion" {
   tab = open_with(["30", "20", "0:25"], ["60", "18", "0:40"])
-  expect ends_of(tab, ".job-a .arc", 30) == (25, 15)
+  expect band_ends(tab, ".job-a .arc", 30) == (25, 15)
   expect tab.count(css(".shared")) == 2 and tab.count(css(".suggested")) == 0
   expect tab.texts(css(".state")) == ["8 shared"]
 }
@@ -40,7 +27,7 @@ test "dragging an arc reworks the page as it goes, until it's let go" {
   tab.pointer_down()
   tab.point_at(face(), -41.5, 93.2)  // Minute 17.
   expect tab.value("Report first starts") == "00:46" and verdict(tab) == all_clear
-  expect ends_of(tab, ".job-b .arc", 30) == (16, 26) and tab.count(css(".shared")) == 0
+  expect band_ends(tab, ".job-b .arc", 30) == (16, 26) and tab.count(css(".shared")) == 0
   tab.pointer_up()
   tab.point_at(face(), -100.0, 0.0)
   expect tab.value("Report first starts") == "00:46"

@@ -1,5 +1,7 @@
 import test_tabs { css, open_tab }
-import ../reader { all_clear, figures, first_verdict, open_with, sentences, verdict }
+import ../reader {
+  all_clear, can_put_back, figures, first_verdict, note, open_with, put_back, sentences, verdict,
+}
 
 with test_tabs
 
@@ -13,23 +15,23 @@ test "the smallest delay is worked out, tried and taken back" {
   expect figures(tab, 5) == ["14 Backup ends", "− 8 Report starts", "6 the delay"]
   tab.click(css(".answer > .try"))
   expect verdict(tab) == all_clear and tab.value("Report first starts") == "00:44"
-  expect tab.texts(css(".answer .trial span")) == ["Report now first starts at 00:44, not 00:38."]
+  expect note(tab) == ["Report now first starts at 00:44, not 00:38."]
   expect sentences(tab, 5) == [
     "Backup must not overrun at all, or it may run into Report.",
     "Report may overrun by 6 minutes, and still be clear of Backup.",
   ]
   expect figures(tab, 5)[..3] == ["14 to the other arc", "− 14 Backup", "0 in hand"]
   expect figures(tab, 5)[3..] == ["16 to the other arc", "− 10 Report", "6 in hand"]
-  tab.click(css(".answer button", text: "Put it back"))
-  expect verdict(tab) == first_verdict and not tab.is_visible("Put it back")
+  put_back(tab)
+  expect verdict(tab) == first_verdict and not can_put_back(tab)
 }
 
 test "a remedy can't be taken back over a later change" {
   tab = open_tab("/")
   tab.click("Delay Backup by 18 minutes")
-  expect verdict(tab) == all_clear and tab.is_visible("Put it back")
+  expect verdict(tab) == all_clear and can_put_back(tab)
   tab.type("Report runs for", "9")
-  expect not tab.is_visible("Put it back")
+  expect not can_put_back(tab)
 }
 
 test "a delay that passes the top of the dial borrows a turn" {
@@ -63,7 +65,7 @@ test "the note of a remedy gives the delayed start, even where it's past day 7" 
   tab = open_with(["1 day", "60", "23:20"], ["1 week", length, "day 7, 23:50"])
   tab.click(css(button))
   expect tab.value("Report first starts") == "00:20"
-  expect tab.has_text(css(".answer .trial"), "00:20 on day 8")
+  expect note(tab).any(text => text.contains("00:20 on day 8"))
 }
 
 test "each cut and each new interval does what it says" {
@@ -78,11 +80,11 @@ test "each cut and each new interval does what it says" {
   for option in ["cuts-0", "cuts-1", "cuts-2", "intervals-0", "intervals-1"] {
     tab.click(css("#{option} + button"))
     expect verdict(tab) == all_clear
-    tab.click(css("#article-5 button", text: "Put it back"))
+    put_back(tab, part: "#article-5")
   }
 
   tab.click(css("#cuts-2 + button"))
-  expect tab.texts(css(".answer .trial span"))
+  expect note(tab)
     == ["Report now runs for 3 minutes, not 9.", "Report now first starts at 00:27, not 00:20."]
 }
 
@@ -105,7 +107,7 @@ test "a delay, a cut and a new interval leave the choice and the wait alone" {
   entered = tab.address()
   tab.click(css(button))
   expect verdict(tab) == all_clear and tab.value("One may wait") == "7 min"
-  tab.click(css("#article-5 button", text: "Put it back"))
+  put_back(tab, part: "#article-5")
   expect tab.address() == entered
 }
 
@@ -113,5 +115,5 @@ test "a remedy can't be taken back over a later choice" {
   tab = open_tab("/")
   tab.click("Delay Backup by 18 minutes")
   tab.type("Who gives way", "Report")
-  expect not tab.is_visible("Put it back")
+  expect not can_put_back(tab)
 }

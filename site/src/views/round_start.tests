@@ -1,6 +1,8 @@
 // The round starts that § 5 and the answer offer, with answers worked by hand.
 import test_tabs { BrowserTab, css, open_tab }
-import ../reader { all_clear, first_verdict, sentences, verdict }
+import ../reader {
+  all_clear, first_verdict, note, open_with_longest_names, put_back, sentences, verdict,
+}
 
 with test_tabs
 
@@ -15,8 +17,6 @@ fn warning(name: Str, time: Str) -> Text {
 fn in_working(tab: BrowserTab) -> List<Text> { tab.texts(css("#article-5 .rounds li > span")) }
 
 fn in_answer(tab: BrowserTab) -> List<Text> { tab.texts(css(".answer .rounds li > span")) }
-
-fn note(tab: BrowserTab) -> List<Text> { tab.texts(css(".answer .trial span")) }
 
 const first_offers = [offer("Report", "00:45", 7), offer("Backup", "00:20", 20)]
 
@@ -35,7 +35,7 @@ test "the first example's round start is tried, and undone by Put it back and by
     "Report may overrun by 5 minutes, and still be clear of Backup.",
   ]
   expect tab.count(css(".rounds")) == 0
-  tab.click(css(".answer button", text: "Put it back"))
+  put_back(tab)
   expect tab.value("Report first starts") == "00:38"
 
   tab.click(button)
@@ -153,7 +153,7 @@ test "a double click tries a round start, and presses nothing that moves under i
 test "round starts and warnings print without buttons, and fit a phone with the longest names" {
   set_time_limit(2m)
   b = each("10080,5000,10079", "10080,5077,10079")
-  tab = open_tab("/?a=10080,5003,10079,{"W".repeat(24)}&b={b},{"M".repeat(24)}")
+  tab = open_with_longest_names("10080,5003,10079", b)
   tab.resize(360, 800)
   expect not tab.overflows_horizontally(css("html"))
 

@@ -1,5 +1,7 @@
 import test_tabs { BrowserTab, css, open_tab }
-import ../reader { all_clear, amounts, figures, open_sync, sentences, verdict }
+import ../reader {
+  all_clear, amounts, figures, note, open_copied_link, open_sync, put_back, sentences, verdict,
+}
 
 with test_tabs
 
@@ -39,9 +41,7 @@ test "a job that's chosen to give way gets a seventh article, which a copied lin
     == ["89 on time", "+ 0 held", "+ 7 skipped", "96 in a pattern", "0 minutes waited"]
   expect tab.count(css("#article-6 tbody tr")) == 7
 
-  tab.click("Copy a link to this working")
-  address = tab.copied() else panic("nothing was copied")
-  other = open_tab("/?{address.cut('?').1 else ""}", browser: "phone")
+  other = open_copied_link(tab)
   expect other.texts(css(".answer, .prose, .margin")) == tab.texts(css(".answer, .prose, .margin"))
 }
 
@@ -58,8 +58,8 @@ test "the best delay may save waiting, or spend it on a run" {
 
   tab.click("Try the best delay")
   expect amounts(tab, 7) == [90, 1, 5, 96, 5] and sentences(tab, 7)[2] == already_best
-  expect tab.texts(css(".answer .trial span")) == ["Sync now first starts at 00:10, not 00:04."]
-  tab.click(css("#article-7 button", text: "Put it back"))
+  expect note(tab) == ["Sync now first starts at 00:10, not 00:04."]
+  put_back(tab, part: "#article-7")
   expect tab.value("Sync first starts") == "00:04" and tab.value("Sync may wait") == "60 min"
 }
 
@@ -122,7 +122,7 @@ test "a best delay that passes day 7 is entered as the run before" {
   )
   tab.click("Try the best delay")
   expect tab.value("Sync first starts") == "day 7, 23:45" and amounts(tab, 7)[2] == 6
-  expect tab.has_text(css("#article-7 .trial"), "The delay is to 00:00 on day 8.")
+  expect note(tab, part: "#article-7")[1].starts_with("The delay is to 00:00 on day 8.")
 }
 
 test "skipped runs share a row, and a held run has its own" {
@@ -207,13 +207,13 @@ test "the sixth example offers to let the sync give way, which is tried and take
   (place, id) = each((".answer", "best-offer"), ("#article-5", "offer-b"))
   tab.click(css("#{id} + button"))
   expect verdict(tab) == "They never collide, so long as Sync gives way."
-  expect tab.texts(css("{place} .trial span"))
+  expect note(tab, part: place)
     == ["Sync now gives way, where neither did.", "Sync now first starts at 00:15, not 00:14."]
   expect shown_rows(tab) == ["1 | 02:00 to 03:15 | 6 runs skipped | day 2, 02:00"]
   expect sentences(tab, 7)[1..] == [longest_is("105 minutes"), already_best]
   expect tab.count(css("#best-offer, .offers")) == 0
 
-  tab.click(css("{place} button", text: "Put it back"))
+  put_back(tab, part: place)
   expect tab.value("Sync first starts") == "00:14" and tab.value("Who gives way") == "neither"
 }
 
@@ -235,9 +235,9 @@ test "an offer has no waiting, and putting it back restores a wait from before" 
   tab = open_sync("15,5,10", way: "neither,60")
   tab.click(css("#offer-b + button"))
   expect tab.value("Sync may wait") == "0 min" and amounts(tab, 7) == [90, 0, 6, 96, 0]
-  expect tab.texts(css(".answer .trial span"))
+  expect note(tab)
     == ["Sync now gives way, where neither did.", "Sync now may wait 0 minutes, not 60."]
-  tab.click(css(".answer button", text: "Put it back"))
+  put_back(tab)
   expect tab.value("A job that gives way may wait") == "60 min"
 }
 
