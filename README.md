@@ -151,10 +151,10 @@ wait are part of their types, and are checked at run time wherever they aren't p
 **Only tested:**
 
 - The sentences, the sums in the margin, the dial's shapes, the list's rows and the buttons. Page
-  tests compare them with answers worked by hand. site/src/agreement.tests also compares the page with
+  tests compare them with answers worked by hand. site/src/agreement/page.tests also compares the page with
   a walk through the minutes of generated jobs, from tiny ones to weekly ones that wait past day 7. It
   measures the arcs, reads every row and presses every remedy.
-- § 7 and the offers as they're shown. site/src/way_agreement.tests compares them with a walk through
+- § 7 and the offers as they're shown. site/src/agreement/giving_way.tests compares them with a walk through
   the minutes of small generated jobs and some daily and weekly ones, and presses their buttons.
 - Which of two offers the answer takes, which runs § 7 draws, and which jobs are said to run into
   themselves. Each is compared with such a walk.

@@ -1,6 +1,6 @@
 // A slow, plain model for the tests, which walks through minutes and runs, and calls none of the
 // rules.
-import ./job { Job }
+import ./job { Job, week }
 
 pub type Few = Int where 1 <= it <= 6
 pub type Short = Int where 1 <= it <= 12
@@ -113,4 +113,35 @@ pub fn slow_leeway(job: Job, other: Job) -> Int {
   }
 
   waits.min() else panic("a pattern has a run")
+}
+
+// The minutes of the dial that these times land on, each once and in order.
+pub fn folded(times: [Int], dial: Int) -> List<Int> {
+  landed = Set.of(times.map(time => time % dial))
+  List.filled_by(dial, minute => minute).filter(minute => landed.has(minute))
+}
+
+// Putting off one of the two jobs, which is given by its position.
+pub data Delay { job: Int, minutes: Int }
+
+// Each job's smallest delay, with the shorter first, and in a tie the second job's.
+pub fn slow_delays(jobs: [Job]) -> List<Delay> {
+  [1, 0]
+    .filter_map(job => slow_delay(jobs[1 - job], jobs[job]).map(minutes => Delay { job, minutes }))
+    .sorted_by(delay => delay.minutes)
+}
+
+pub fn Delay.applied_to(self, jobs: [Job]) -> List<Job> {
+  late = jobs[@job]
+  start = late.start + @minutes
+  moved = Job { ..late, start: if start < week { start } else { start - late.interval } }
+  if @job == 0 { [moved, jobs[1]] } else { [jobs[0], moved] }
+}
+
+// Tries every interval that the page accepts.
+pub fn nearest_with_room(job: Job, other: Job) -> Int? {
+  List
+    .filled_by(week, at => at + 1)
+    .filter(interval => interval.gcd(other.interval) >= job.length + other.length)
+    .min_by(interval => ((interval - job.interval).abs(), interval))
 }
