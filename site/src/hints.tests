@@ -46,6 +46,15 @@ test "text that has stayed goes with its figure, and doesn't come back with it" 
   expect tab.value(run) == "14 min" and hints(tab) == []
 }
 
+test "text that has stayed outlasts a change to an example that has the same figure" {
+  tab = open_tab("/")
+  tab.type("Backup first starts", "2.30")
+  tab.press("tab")
+  tab.click("No room for both")
+  expect tab.value("Sync first starts") == "2.30"
+  expect hints(tab) == ["Write 14:30 or day 2, 14:30, up to day 7. The working still uses 00:00."]
+}
+
 test "a wait that can't be read stays until its field is disabled" {
   tab = open_tab("/?way=b,10&a=90,14,0,Backup&b=120,10,38,Report")
   tab.type("Report may wait", "soon")

@@ -84,3 +84,26 @@ test "dragging an arc reworks who is skipped as it goes" {
     and tab.has_text(css(".answer"), ": 6 are skipped")
   expect tab.texts(css("#article-7 td:nth-child(2)")) == ["02:00 to 03:15"]
 }
+
+test "the caption speaks of red and of dashes only if the dial has them" {
+  (title, rest) = each(
+    (
+      "Quiet until dawn",
+      "Backup is the outer, Report the inner. Red is where they meet. "
+        + "The dashes show the delay that parts them.",
+    ),
+    ("No room for both", "Sync is the outer, Billing the inner. Red is where they meet."),
+    ("A close shave", "Import is the outer, Reindex the inner."),
+  )
+  tab = open_tab("/")
+  tab.click(title)
+  expect tab.texts(css(".dial figcaption")) == ["Drag either arc. {rest}"]
+}
+
+test "an arrow key with Ctrl is left to the browser" {
+  tab = open_tab("/")
+  tab.press_in("Arc of Report", "ctrl+up")
+  expect tab.value("Report first starts") == "00:38"
+  tab.press("up")
+  expect tab.value("Report first starts") == "00:39"
+}

@@ -14,6 +14,14 @@ test "each collision is listed, and they add up to what the dial shares" {
   expect tab.attribute(css("tbody tr:first-child .bars-both"), "d") == "M15 0h5v10h-5z"
 }
 
+test "the margin says why the totals differ, if a run is longer than the dial" {
+  tab = open_tab("/")
+  tab.click(css("nav a", text: "Giving way"))
+  expect figures(tab, 6) == ["12 minutes in the list", "2 shared on the dial"]
+  expect tab.texts(css("#article-6 .margin > i"))
+    == ["A run that is longer than the dial passes the same minutes more than once."]
+}
+
 test "jobs that are clear have no list" {
   tab = open_tab("/")
   expect tab.texts(css("tbody tr")) == ["1 04:38 6 min 10:38"]

@@ -1,6 +1,7 @@
 import test_tabs { css, open_tab }
 import ../reader {
-  all_clear, can_put_back, figures, first_verdict, note, open_with, put_back, sentences, verdict,
+  all_clear, can_put_back, figures, first_verdict, note, open_sync, open_with, put_back, sentences,
+  verdict,
 }
 
 with test_tabs
@@ -32,6 +33,17 @@ test "a remedy can't be taken back over a later change" {
   expect verdict(tab) == all_clear and can_put_back(tab)
   tab.type("Report runs for", "9")
   expect not can_put_back(tab)
+}
+
+test "a remedy's note comes back with the figures that it left" {
+  tab = open_tab("/")
+  tab.click(css(".answer button", text: "Delay Report by 6 minutes"))
+  tab.type("Report first starts", "00:50")
+  expect note(tab) == []
+  tab.type("Report first starts", "00:44")
+  expect note(tab) == ["Report now first starts at 00:44, not 00:38."]
+  put_back(tab)
+  expect tab.value("Report first starts") == "00:38"
 }
 
 test "a delay that passes the top of the dial borrows a turn" {
@@ -86,6 +98,16 @@ test "each cut and each new interval does what it says" {
   tab.click(css("#cuts-2 + button"))
   expect note(tab)
     == ["Report now runs for 3 minutes, not 9.", "Report now first starts at 00:27, not 00:20."]
+}
+
+test "§ 5 has the note of an offer that's taken there, and not of § 7's best delay" {
+  tab = open_sync("15,2,14")
+  tab.click(css("#offer-b + button"))
+  expect note(tab, part: "#article-5")[0] == "Sync now gives way, where neither did."
+  tab.type("Sync first starts", "00:14")
+  tab.click("Try the best delay")
+  expect note(tab, part: "#article-7") == ["Sync now first starts at 00:15, not 00:14."]
+  expect note(tab, part: "#article-5") == []
 }
 
 test "an answer that asks for a cut leads to the ways of making it" {

@@ -87,6 +87,17 @@ test "a round start past day 7 is entered as the run before, and the note gives 
   ]
 }
 
+test "what's entered for a round start past day 7 may be off the marks" {
+  tab = open_tab("/?a=72,17,0,One&b=72,10,10075,Two")
+  expect tab.texts(css("#round-b"))[0].starts_with(offer("Two", "00:20 on day 8", 25))
+  tab.click(css("#round-b + button"))
+  expect tab.value("Two first starts") == "day 7, 23:08" and verdict(tab) == all_clear
+  expect note(tab) == [
+    "Two now first starts at 23:08 on day 7, not 23:55 on day 7.",
+    "The delay is to 00:20 on day 8. That is past day 7, so the page has entered the run before it.",
+  ]
+}
+
 test "if the run before is past day 7 too, the last run of day 7 is entered" {
   tab = open_tab("/?a=4,2,3,One&b=4,1,10079,Two")
   expect tab.texts(css("#round-b")) == [

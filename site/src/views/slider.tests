@@ -65,3 +65,16 @@ test "the wait's slider skips no stop either" {
   tab.press_in("Two may wait, slider", key)
   expect tab.value("Two may wait") == expected
 }
+
+test "End and Home take each slider to its last stop and its first" {
+  set_time_limit(2m)
+  tab = open_tab("/")
+  tab.type("Who gives way", "Report")
+  fields = ["repeats every", "runs for", "first starts", "may wait"].map(label => "Report {label}")
+  for field in fields { tab.press_in("{field}, slider", "end") }
+
+  expect fields.map(field => tab.value(field)) == ["7 d", "1 d", "day 7, 00:00", "7 d"]
+  for field in fields { tab.press_in("{field}, slider", "home") }
+
+  expect fields.map(field => tab.value(field)) == ["1 min", "1 min", "00:00", "0 min"]
+}

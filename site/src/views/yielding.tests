@@ -45,6 +45,24 @@ test "a job that's chosen to give way gets a seventh article, which a copied lin
   expect other.texts(css(".answer, .prose, .margin")) == tab.texts(css(".answer, .prose, .margin"))
 }
 
+test "a run that's held is explained in § 5, in § 7 and at the foot of the page" {
+  tab = open_example("Quiet until dawn", "Report", "10")
+  expect sentences(tab, 5)[0]
+    == "They would collide if nobody gave way. Here is what it takes for no run to give way."
+  expect sentences(tab, 7)[0].contains(
+    "Such a run is held until it can go clear, if that is within 10 minutes "
+      + "and it ends by the time the next is due."
+  )
+  expect shown_rows(tab) == ["1 | 04:38 | held 6 min, until 04:44 | 10:38"]
+  expect sentences(tab, 7)[1] == longest_is("126 minutes")
+  expect tab.texts(css(".real-runs figcaption b")) == ["→"]
+
+  foot = css(".colophon")
+  expect tab.has_text(foot, "start on time unless it gives way, and to last")
+  tab.type("Who gives way", "neither")
+  expect tab.has_text(foot, "start on time, and to last")
+}
+
 test "the best delay may save waiting, or spend it on a run" {
   tab = open_sync("15,5,5", way: "b,60")
   expect amounts(tab, 7) == [90, 1, 5, 96, 10] and sentences(tab, 7)[1] == longest_is("100 minutes")
