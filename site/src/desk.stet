@@ -9,7 +9,6 @@ import ./rules/advice { advise }
 import ./rules/arcs { shared_arcs }
 import ./rules/fold
 import ./rules/giving_way { way_of }
-import ./rules/job { Wait }
 import ./rules/offers { Offer, offers_for }
 import ./rules/pattern { collisions, pattern_of }
 import ./rules/remedies { Remedy }
@@ -58,13 +57,9 @@ fn reschedule(schedule: Schedule, chosen: Choice, control: Str = "") {
 
 pub fn set_giver(giver: Side?) { reschedule(@jobs, Choice { ..@choice, giver }) }
 
-pub fn set_wait(wait: Wait) {
-  reschedule(@jobs, Choice { ..@choice, wait }, control: "wait")
-}
-
-pub fn set_amount(side: Side, which: Quantity, amount: Int) {
-  changed = which.set_in(@jobs.job(side), amount)
-  reschedule(@jobs.with_job(side, changed), @choice, control: "{side.name} {which.name}")
+pub fn set_amount(side: Side, quantity: Quantity, amount: Int) {
+  changed = quantity.set_in(@current, side, amount)
+  reschedule(changed.schedule, changed.choice, control: "{side.name} {quantity.name}")
 }
 
 // Moves all of a job's runs later, or earlier if `minutes` is negative.

@@ -3,7 +3,7 @@ import test_tabs { BrowserTab, css, open_tab }
 import ./dial_reader { face }
 import ./examples
 import ./problem { Problem }
-import ./quantity { Field }
+import ./quantity { Quantity }
 import ./reader { first_verdict, problem_in, verdict }
 
 with test_tabs
@@ -68,16 +68,20 @@ test "a wait that can't be read stays until its field is disabled" {
 }
 
 // A field of each kind, which is found by its group whatever the jobs are called.
-table Blank | field: Field | group: Str {
-  interval  | :interval    | ".job.job-a"
-  length    | :length      | ".job.job-a"
-  start     | :start       | ".job.job-b"
-  wait      | :wait        | ".choice"
+table Blank | quantity: Quantity | group: Str {
+  interval  | :interval          | ".job.job-a"
+  length    | :length            | ".job.job-a"
+  start     | :start             | ".job.job-b"
+  wait      | :wait              | ".choice"
 }
 
-fn Blank.input(self, ending: Str = "") -> Text { "{@group} [aria-label$='{@field.label}{ending}']" }
+fn Blank.input(self, ending: Str = "") -> Text {
+  "{@group} [aria-label$='{@quantity.label}{ending}']"
+}
 
-fn Blank.hint(self) -> Text { "{@group} .amount:has([aria-label$='{@field.label}']) .hint" }
+fn Blank.hint(self) -> Text {
+  "{@group} .amount:has([aria-label$='{@quantity.label}']) .hint"
+}
 
 fn Blank.figure(self, entered: Problem) -> Int {
   match self {
@@ -122,7 +126,7 @@ fn Step.take_in(self, tab: BrowserTab, edit left: Map<Blank, Text>) {
   before = problem_in(tab)
   match self {
     :mistype(blank, typo) => tab.type(css(blank.input()), typo.text)
-    :correct(blank, few) => tab.type(css(blank.input()), blank.field.write(14 + few))
+    :correct(blank, few) => tab.type(css(blank.input()), blank.quantity.write(14 + few))
     :escape(blank) => tab.press_in(css(blank.input()), "escape")
     :enter(blank) => tab.press_in(css(blank.input()), "enter")
     :slide(blank, few) => tab.type(css(blank.input(ending: ", slider")), "{12 + few}")
@@ -156,9 +160,10 @@ test "each field shows the figure that the working uses, or keeps her text and s
       expect (tab.attribute(field, "aria-invalid") == "true") == left.has(blank)
       if left.get(blank) is some(text) {
         expect tab.value(field) == text
-        expect hint == ["{blank.field.hint} The working still uses {blank.field.write(used)}."]
+        expect hint
+          == ["{blank.quantity.hint} The working still uses {blank.quantity.write(used)}."]
       } else {
-        expect blank.field.read(tab.value(field)) == used and hint == []
+        expect blank.quantity.read(tab.value(field)) == used and hint == []
       }
     }
   }

@@ -1,39 +1,43 @@
-// The three numbers that describe a job, and how those and the wait are typed and dragged.
+// The figures that the reader enters, and how each is typed and dragged.
+import ./problem { Choice, Problem }
 import ./rules/job { Job, day, hour, week }
+import ./rules/schedule { Side }
 import ./text/reading
 import ./text/words
 
-pub table Quantity | field: Field {
-  interval         | :interval
-  length           | :length
-  start            | :start
+pub table Quantity | label: Str      | hint: Str {
+  interval         | "repeats every" | "Write 45 or 1 h 30, from a minute to a week."
+  length           | "runs for"      | "Write 45 or 1 h 30, from a minute to a week."
+  start            | "first starts"  | "Write 14:30 or day 2, 14:30, up to day 7."
+  wait             | "may wait"      | "Write 45 or 1 h 30, from 0 to a week."
 }
 
-pub fn Quantity.of_job(self, job: Job) -> Int {
+// Each job has its own of these. There's only one wait, for whichever job gives way.
+pub const job_quantities: List<Quantity> = [:interval, :length, :start]
+
+pub fn Quantity.amount_in(self, entered: Problem, side: Side) -> Int {
+  job = entered.schedule.job(side)
   match self {
     :interval => job.interval
     :length => job.length
     :start => job.start
+    :wait => entered.choice.wait
   }
 }
 
-pub fn Quantity.set_in(self, job: Job, amount: Int) -> Job {
-  match self {
+pub fn Quantity.set_in(self, entered: Problem, side: Side, amount: Int) -> Problem {
+  job = entered.schedule.job(side)
+  changed = match self {
     :interval => Job { ..job, interval: amount }
     :length => Job { ..job, length: amount }
     :start => Job { ..job, start: amount }
+    :wait => return Problem { ..entered, choice: Choice { ..entered.choice, wait: amount } }
   }
+
+  Problem { ..entered, schedule: entered.schedule.with_job(side, changed) }
 }
 
-// A kind of figure that can be entered.
-pub table Field | label: Str      | hint: Str {
-  interval      | "repeats every" | "Write 45 or 1 h 30, from a minute to a week."
-  length        | "runs for"      | "Write 45 or 1 h 30, from a minute to a week."
-  start         | "first starts"  | "Write 14:30 or day 2, 14:30, up to day 7."
-  wait          | "may wait"      | "Write 45 or 1 h 30, from 0 to a week."
-}
-
-pub fn Field.read(self, typed: Str) -> Int? {
+pub fn Quantity.read(self, typed: Str) -> Int? {
   match self {
     :interval | :length => Int(try reading.read_span(typed))
     :start => Int(try reading.read_start(typed))
@@ -41,7 +45,7 @@ pub fn Field.read(self, typed: Str) -> Int? {
   }
 }
 
-pub fn Field.write(self, amount: Int) -> Text {
+pub fn Quantity.write(self, amount: Int) -> Text {
   if self == :start { words.stamp(amount) } else { words.short_span(amount) }
 }
 
@@ -68,7 +72,7 @@ const start_stops = graduate(0, [(1, hour), (5, 3 * hour), (30, day), (day, week
 const wait_stops =
   graduate(0, [(1, 30), (5, 2 * hour), (30, 6 * hour), (6 * hour, day), (day, week)])
 
-pub fn Field.stops(self) -> [Int] {
+pub fn Quantity.stops(self) -> [Int] {
   match self {
     :interval => interval_stops
     :length => length_stops
@@ -78,6 +82,6 @@ pub fn Field.stops(self) -> [Int] {
 }
 
 // The position of the last stop that isn't past `amount`.
-pub fn Field.stop_for(self, amount: Int) -> Int {
+pub fn Quantity.stop_for(self, amount: Int) -> Int {
   @stops().partition_point(stop => stop <= amount) - 1
 }

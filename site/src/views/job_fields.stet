@@ -1,7 +1,7 @@
 import ../desk
 import ../pointer
 import ../problem { max_name_length, neither }
-import ../quantity { Field, Quantity }
+import ../quantity { Quantity, job_quantities }
 import ../rules/schedule { Side }
 
 pub view JobFields(side: Side) {
@@ -16,12 +16,12 @@ pub view JobFields(side: Side) {
       value={desk.current.typed_name(side)}
       on.input={desk.rename(side, value)}
     />
-    for which in Quantity.all {
+    for quantity in job_quantities {
       <AmountField
-        which={which.field}
+        quantity={quantity}
         whose={desk.current.name(side)}
-        amount={which.of_job(desk.jobs.job(side))}
-        on.set={desk.set_amount(side, which, value)}
+        amount={quantity.amount_in(desk.current, side)}
+        on.set={desk.set_amount(side, quantity, value)}
       />
     }
   </div>
@@ -51,11 +51,11 @@ pub view ChoiceFields() {
       </select>
     </label>
     <AmountField
-      which={:wait}
+      quantity={:wait}
       whose={if giver is some(side) { desk.current.name(side) } else { "A job that gives way" }}
       amount={desk.choice.wait}
       is_disabled={giver is none}
-      on.set={desk.set_wait(value)}
+      on.set={if giver is some(side) { desk.set_amount(side, :wait, value) }}
     />
   </div>
 }
@@ -64,27 +64,33 @@ pub view ChoiceFields() {
 // read.
 data Draft { text: Text, before: Int, has_stayed: Bool }
 
-fn Draft.amount(self, which: Field) -> Int { which.read(@text) else @before }
+fn Draft.amount(self, quantity: Quantity) -> Int { quantity.read(@text) else @before }
 
 // The working follows each key. While the text can't be read, it uses the amount from before.
-view AmountField(which: Field, whose: Str, amount: Int, is_disabled: Bool = false, on.set: Int) {
+view AmountField(
+  quantity: Quantity,
+  whose: Str,
+  amount: Int,
+  is_disabled: Bool = false,
+  on.set: Int,
+) {
   var typed: Draft? = none
 
   // The hint that the page has made room for.
   var room: Text? = none
 
-  live label = "{whose} {which.label}"
+  live label = "{whose} {quantity.label}"
 
   // A draft lapses if something else changes the amount, so the field never contradicts the page.
-  live draft = if @typed is some(typed) and typed.amount(which) == amount and not is_disabled {
+  live draft = if @typed is some(typed) and typed.amount(quantity) == amount and not is_disabled {
     @typed
   } else {
     none
   }
 
-  live is_unreadable = @draft is some(draft) and which.read(draft.text) is none
+  live is_unreadable = @draft is some(draft) and quantity.read(draft.text) is none
   live hint = if @is_unreadable {
-    "{which.hint} The working still uses {which.write(amount)}."
+    "{quantity.hint} The working still uses {quantity.write(amount)}."
   } else {
     none
   }
@@ -107,7 +113,7 @@ view AmountField(which: Field, whose: Str, amount: Int, is_disabled: Bool = fals
 
   fn type_in(text: Str) {
     next = Draft { text, before: @draft?.before else amount, has_stayed: @has_stayed }
-    on.set(next.amount(which))
+    on.set(next.amount(quantity))
     @typed = next
   }
 
@@ -127,7 +133,7 @@ view AmountField(which: Field, whose: Str, amount: Int, is_disabled: Bool = fals
 
   <div class="amount">
     <label>
-      {which.label}
+      {quantity.label}
       <input
         aria-label={@label}
         disabled={is_disabled}
@@ -135,7 +141,7 @@ view AmountField(which: Field, whose: Str, amount: Int, is_disabled: Bool = fals
         autocomplete="off"
         autocapitalize="off"
         spellcheck="false"
-        value={@draft?.text else which.write(amount)}
+        value={@draft?.text else quantity.write(amount)}
         on.input={type_in(value)}
         on.blur={leave()}
         on.keydown.enter={if not @is_unreadable { @typed = none }}
@@ -143,7 +149,7 @@ view AmountField(which: Field, whose: Str, amount: Int, is_disabled: Bool = fals
       />
     </label>
     <Slider
-      which={which}
+      quantity={quantity}
       label={@label}
       amount={amount}
       is_disabled={is_disabled}
@@ -167,7 +173,7 @@ view AmountField(which: Field, whose: Str, amount: Int, is_disabled: Bool = fals
 data Finger { stop: Int? = none, is_going_sideways: Bool = false }
 
 // A finger changes nothing until it slides sideways, or lifts without having scrolled.
-view Slider(which: Field, label: Str, amount: Int, is_disabled: Bool, on.set: Int) {
+view Slider(quantity: Quantity, label: Str, amount: Int, is_disabled: Bool, on.set: Int) {
   var landing = (0.0, 0.0)
   var finger: Finger? = none
 
@@ -175,7 +181,7 @@ view Slider(which: Field, label: Str, amount: Int, is_disabled: Bool, on.set: In
     if @finger is some(finger) {
       @finger = Finger { ..finger, stop }
     } else {
-      on.set(which.stops()[stop])
+      on.set(quantity.stops()[stop])
     }
   }
 
@@ -188,7 +194,7 @@ view Slider(which: Field, label: Str, amount: Int, is_disabled: Bool, on.set: In
 
   // Between two stops the thumb already rests on the lower, so the browser would step past it.
   fn step_down(event: KeyEvent) {
-    stop = which.stops()[which.stop_for(amount)]
+    stop = quantity.stops()[quantity.stop_for(amount)]
     if stop == amount { return }
     event.prevent_default()
     on.set(stop)
@@ -199,11 +205,11 @@ view Slider(which: Field, label: Str, amount: Int, is_disabled: Bool, on.set: In
   <input
     type="range"
     aria-label="{label}, slider"
-    aria-valuetext={which.write(amount)}
+    aria-valuetext={quantity.write(amount)}
     disabled={is_disabled}
     min="0"
-    max={which.stops().size - 1}
-    value={which.stop_for(amount)}
+    max={quantity.stops().size - 1}
+    value={quantity.stop_for(amount)}
     on.input={move_to(value)}
     on.keydown={if event.key is "ArrowLeft" | "ArrowDown" { step_down(event) }}
     on.pointerdown={@landing = (event.client_x, event.client_y)}

@@ -1,7 +1,9 @@
 import test_tabs { css, open_tab }
+import ../problem { Problem }
 import ../quantity { Quantity }
 import ../reader { all_clear, job_in_fields, open_jobs, verdict }
 import ../rules/job { Job }
+import ../rules/schedule { Schedule }
 
 with test_tabs
 
@@ -38,25 +40,28 @@ test "from between two stops, an arrow key skips neither" {
   expect tab.value(field) == expected
 }
 
+type JobQuantity = Quantity where it != :wait
 type Arrow = left | down | right | up
 
 test "each arrow key goes to the nearest stop in its direction, if there is one" (
-  entered: Job,
-  which: Quantity,
+  job: Job,
+  quantity: JobQuantity,
   arrow: Arrow,
   has_shift: Bool,
 ) {
   set_time_limit(5m)
-  amount = which.of_job(entered)
-  lower = which.field.stops().filter(stop => stop < amount).max() else amount
-  higher = which.field.stops().filter(stop => stop > amount).min() else amount
-  tab = open_jobs(entered, Job { interval: entered.interval, length: 1, start: 0 })
+  schedule = Schedule { a: job, b: Job { interval: job.interval, length: 1, start: 0 } }
+  entered = Problem { a_name: "One", b_name: "Two", schedule }
+  amount = quantity.amount_in(entered, :a)
+  lower = quantity.stops().filter(stop => stop < amount).max() else amount
+  higher = quantity.stops().filter(stop => stop > amount).min() else amount
+  tab = open_jobs(schedule.a, schedule.b)
   tab.press_in(
-    "One {which.field.label}, slider",
+    "One {quantity.label}, slider",
     "{if has_shift { "shift+" } else { "" }}{arrow.name}",
   )
   expected = if arrow is :right | :up { higher } else { lower }
-  expect job_in_fields(tab, "One") == which.set_in(entered, expected)
+  expect job_in_fields(tab, "One") == quantity.set_in(entered, :a, expected).schedule.a
 }
 
 test "the wait's slider skips no stop either" {

@@ -1,5 +1,5 @@
 import ../desk
-import ../quantity { Field, Quantity }
+import ../quantity { Quantity, job_quantities }
 import ../rules/job { week }
 import ../rules/remedies { Remedy }
 import ../rules/schedule { Side }
@@ -26,12 +26,12 @@ pub view DelayButton(remedy: Remedy) {
   </button>
 }
 
-fn change_text(which: Field, was: Int, now: Int) -> Text {
-  if which == :start {
+fn change_text(quantity: Quantity, was: Int, now: Int) -> Text {
+  if quantity == :start {
     return "first starts at {words.moment(now)}, not {words.moment(was)}"
   }
 
-  "{which.label} {words.minutes(now)}, not {was.with_commas()}"
+  "{quantity.label} {words.minutes(now)}, not {was.with_commas()}"
 }
 
 // Says what a remedy changed, so that it can be copied to the real scheduler or taken back.
@@ -47,11 +47,11 @@ pub view TrialNote() {
       if chosen.giver == side and earlier.wait != chosen.wait {
         <span><Name side={side}/> " now {change_text(:wait, earlier.wait, chosen.wait)}. "</span>
       }
-      for which in Quantity.all {
+      for quantity in job_quantities {
         (was, now) =
-          (which.of_job(trial.entered.schedule.job(side)), which.of_job(desk.jobs.job(side)))
+          (quantity.amount_in(trial.entered, side), quantity.amount_in(desk.current, side))
         if was != now {
-          <span><Name side={side}/> " now {change_text(which.field, was, now)}. "</span>
+          <span><Name side={side}/> " now {change_text(quantity, was, now)}. "</span>
         }
       }
       if side == trial.delayed and trial.start >= week {
