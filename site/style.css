@@ -86,6 +86,47 @@ h2 { margin: 0 0 0.4rem; font-size: 1.2rem; font-variant: small-caps; letter-spa
 
 .jobs { display: grid; grid-template-columns: repeat(2, minmax(0, 1fr)); gap: 1.75rem }
 
+/* A field is a blank left in the print, to be filled in with the job's ink. Several views draw
+   fields, and :where lets their own sheets override this. */
+:where(.question) :is(input, select) {
+  width: 100%;
+  min-width: 0;
+  height: auto;
+  min-height: 0;
+  padding: 0;
+  border: 0;
+  border-radius: 0;
+  background: none;
+  box-shadow: none;
+  color: var(--job-ink);
+  font: inherit;
+  font-weight: 700;
+}
+
+:where(.question) label {
+  display: grid;
+  grid-template-columns: 6em minmax(0, 1fr);
+  align-items: baseline;
+  gap: 0;
+  color: var(--ink);
+  font-size: 1rem;
+  font-weight: 400;
+  white-space: nowrap;
+}
+
+:where(.question) label :is(input, select) {
+  grid-column: auto;
+  padding-inline: 0.3rem;
+  border-bottom: 1px dotted var(--faded);
+  background: #fdf9ee;
+  text-align: right;
+}
+
+@media (max-width: 30rem) {
+  :where(.question) label { grid-template-columns: minmax(0, 1fr); line-height: 1.25 }
+  :where(.question) label :is(input, select) { text-align: left }
+}
+
 .working {
   container-type: inline-size;
   padding-left: 2.5rem;

@@ -1,6 +1,5 @@
 import test_tabs { css, open_tab }
 import ../problem { Problem }
-import ../quantity { Quantity }
 import ../reader { all_clear, job_in_fields, open_jobs, verdict }
 import ../rules/job { Job }
 import ../rules/schedule { Schedule }
