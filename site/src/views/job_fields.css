@@ -1,7 +1,5 @@
 .job-name { margin-bottom: 0.3rem; border-bottom: 2px solid var(--job-wash); font-size: 1.3rem }
 
-.amount { position: relative }
-
 .choice { align-items: start; margin-top: 0.2rem; padding-top: 0.5rem; border-top: 1px solid var(--rule) }
 .choice:not(.job-a, .job-b) { --job-ink: var(--ink); --job-wash: var(--rule) }
 .choice select { padding-right: 1.1rem; background: #fdf9ee var(--arrow) right 0.25rem center / 0.6rem 0.3rem no-repeat; text-overflow: ellipsis }
@@ -12,30 +10,6 @@ select { --arrow: conic-gradient(from -45deg at 50% 100%, var(--faded) 90deg, tr
 }
 
 .job-name:hover { background: #fff6 }
-input[aria-invalid="true"] { color: var(--red) }
-
-/* The hint floats, so that the page doesn't jump while an entry is half typed. */
-.hint {
-  position: absolute;
-  z-index: 1;
-  inset: auto 0;
-  margin: -1.2rem 0 0;
-  padding: 0.35rem 0.5rem;
-  border: 1px solid var(--red);
-  background: #fffaf0;
-  font-size: 0.9rem;
-  line-height: 1.25;
-  pointer-events: none;
-}
-
-/* Once its field is left, it takes room of its own, and covers nothing. */
-.hint.has-room { position: static; margin: 0 0 0.35rem }
-.hint.is-gone { visibility: hidden }
-
-@media print {
-  .amount { break-inside: avoid }
-  .hint { position: static; margin: 0 0 0.35rem }
-}
 
 /* A high-contrast theme drops gradients, and the menu's arrow is one. */
 @media (forced-colors: active) {
