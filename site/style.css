@@ -5,6 +5,7 @@
 /* The book is printed in black, with an ink for each job and red for where they collide. */
 :root {
   --paper: #f6eeda;
+  --light-paper: #fdf9ee;
   --ink: #2b2118;
   --faded: #6a5a45;
   --rule: #c9b894;
@@ -27,8 +28,8 @@ html, body { background: #3a2c22 }
 .book {
   /* Stet's table and toasts take their colors from these. */
   --background: var(--paper);
-  --card: #fdf9ee;
-  --popover: #fdf9ee;
+  --card: var(--light-paper);
+  --popover: var(--light-paper);
   --accent: #e9dcbc;
   --muted: #efe4c8;
   --border: var(--rule);
@@ -118,7 +119,7 @@ h2 { margin: 0 0 0.4rem; font-size: 1.2rem; font-variant: small-caps; letter-spa
   grid-column: auto;
   padding-inline: 0.3rem;
   border-bottom: 1px dotted var(--faded);
-  background: #fdf9ee;
+  background: var(--light-paper);
   text-align: right;
 }
 
@@ -181,7 +182,7 @@ h2 { margin: 0 0 0.4rem; font-size: 1.2rem; font-variant: small-caps; letter-spa
   max-width: 100%;
   padding: 0.25rem 0.8rem;
   border: 1px solid var(--ink);
-  background: #fdf9ee;
+  background: var(--light-paper);
   box-shadow: 2px 2px 0 var(--rule);
   color: var(--ink);
   font-size: 1rem;
@@ -214,11 +215,11 @@ h2 { margin: 0 0 0.4rem; font-size: 1.2rem; font-variant: small-caps; letter-spa
 .trial { margin-bottom: 0.6rem; padding: 0.25rem 0.75rem; background: #2f623818; font-size: 1rem }
 .trial button { font: inherit; text-decoration: underline }
 
-.ledger { --row-background: transparent; margin-top: 0.75rem }
-.ledger :is(div, table, th, td) { background: none; color: var(--ink); font-size: 1rem }
-.ledger th { border-bottom: 1px solid var(--ink); font-variant: small-caps }
-.ledger td { padding-block: 0.3rem; font-variant-numeric: lining-nums tabular-nums }
-.setbacks .ledger td { white-space: normal }
+.paged-list { --row-background: transparent; margin-top: 0.75rem }
+.paged-list :is(div, table, th, td) { background: none; color: var(--ink); font-size: 1rem }
+.paged-list th { border-bottom: 1px solid var(--ink); font-variant: small-caps }
+.paged-list td { padding-block: 0.3rem; font-variant-numeric: lining-nums tabular-nums }
+.setbacks .paged-list td { white-space: normal }
 .left-out { padding-top: 0.5rem; font-style: italic; break-before: avoid }
 
 .notice { padding: 0.25rem 0.75rem; border: 1px solid; color: var(--red) }
@@ -228,7 +229,7 @@ h2 { margin: 0 0 0.4rem; font-size: 1.2rem; font-variant: small-caps; letter-spa
 @container (max-width: 34rem) {
   .article { grid-template-columns: minmax(0, 1fr) }
   .margin { margin: 0.25rem 0 0.25rem 1rem }
-  .ledger :is(th, td):nth-child(5) { display: none }
+  .paged-list :is(th, td):nth-child(5) { display: none }
 }
 
 /* The fields and the dial stay beside the working, if the window is large enough to hold them. */
@@ -262,6 +263,6 @@ h2 { margin: 0 0 0.4rem; font-size: 1.2rem; font-variant: small-caps; letter-spa
   .book { display: block; padding: 0 0.75rem } /* The table reaches a little past its column. */
   .answer { min-height: 12.75rem }
   .article, .dial { break-inside: avoid }
-  .ledger td { white-space: nowrap }
+  .paged-list td { white-space: nowrap }
   .try, .trial button, .screen-only { display: none }
 }

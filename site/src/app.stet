@@ -5,7 +5,7 @@ import ./views/answer { Answer }
 import ./views/colophon { Colophon }
 import ./views/dial { Dial }
 import ./views/job_fields { ChoiceFields, JobFields }
-import ./views/ledger { Listing }
+import ./views/listing { Listing }
 import ./views/remedy { Remedying }
 import ./views/title { Title }
 import ./views/working { Fitting, Folding, Placing, Repeating }

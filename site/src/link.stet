@@ -9,12 +9,14 @@ import ./rules/schedule { Schedule, Side }
 pub fn write(problem: Problem) -> Href {
   (a, b, choice) = (problem.schedule.a, problem.schedule.b, problem.choice)
   (first, second) = (problem.a_name, problem.b_name)
-  if choice == Choice {} {
-    return "?a={a.interval},{a.length},{a.start},{first}&b={b.interval},{b.length},{b.start},{second}&end"
-  }
+  jobs: Href =
+    "?a={a.interval},{a.length},{a.start},{first}&b={b.interval},{b.length},{b.start},{second}&end"
+  if choice == Choice {} { return jobs }
 
-  // The choice comes first, so that a link that's cut off can't lose it and still open.
-  "?way={choice.giver_name()},{choice.wait}&a={a.interval},{a.length},{a.start},{first}&b={b.interval},{b.length},{b.start},{second}&end"
+  // The choice comes first, so that a link that's cut off can't lose it and still open. The parts
+  // are joined as text, since an Href would encode `jobs` a second time.
+  joined = "?way={choice.giver_name()},{choice.wait}&" + "{jobs}".trim_prefix("?")
+  safe_href(joined) else panic("a query is a safe address")
 }
 
 // Reads the values of the address's parameters.

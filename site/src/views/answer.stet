@@ -3,7 +3,7 @@ import ../rules/offers { gentlest }
 import ../rules/schedule { Side }
 import ../rules/toll { Toll }
 import ../text/words
-import ./print { Name }
+import ./typesetting { Name }
 import ./remedy { OfferItem, RoundStarts, no_interval }
 import ./trial { DelayButton, TrialNote }
 

@@ -4,7 +4,7 @@ import ../rules/arcs { arc_of }
 import ../rules/job { Job }
 import ../rules/schedule { Side }
 import ../text/words
-import ./print { Name, if_nobody_gave_way }
+import ./typesetting { Name, if_nobody_gave_way }
 
 const hub_radius = 76
 const rim_radius = 170

@@ -2,7 +2,7 @@
 
 .choice { align-items: start; margin-top: 0.2rem; padding-top: 0.5rem; border-top: 1px solid var(--rule) }
 .choice:not(.job-a, .job-b) { --job-ink: var(--ink); --job-wash: var(--rule) }
-.choice select { padding-right: 1.1rem; background: #fdf9ee var(--arrow) right 0.25rem center / 0.6rem 0.3rem no-repeat; text-overflow: ellipsis }
+.choice select { padding-right: 1.1rem; background: var(--light-paper) var(--arrow) right 0.25rem center / 0.6rem 0.3rem no-repeat; text-overflow: ellipsis }
 select { --arrow: conic-gradient(from -45deg at 50% 100%, var(--faded) 90deg, transparent 0); appearance: none; cursor: pointer }
 
 @media (width > 30rem) {

@@ -93,7 +93,7 @@ view ListPage<T: Owned + Copy + fields.Fields>(
     on.query: on.turn(value),
   )
 
-  <div class="ledger">
+  <div class="paged-list">
     <data_table.Table table={@table} label={label} cards={false}>
       view cell(entry, field) {
         if field == "number" { "{entry.number.with_commas()}" } else { cell(entry.row, field) }

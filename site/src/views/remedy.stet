@@ -8,7 +8,7 @@ import ../rules/offers { Offer }
 import ../rules/remedies { Remedy, nearest_interval, round_start, shortenings }
 import ../rules/schedule { Side }
 import ../text/words { minutes, moment }
-import ./print { Article, Name, Term, if_nobody_gave_way }
+import ./typesetting { Article, Name, Term, if_nobody_gave_way }
 import ./trial { DelayButton, TrialNote, past_day_7 }
 
 pub const no_interval = "No new interval for either job alone will do."

@@ -8,7 +8,7 @@ import ../rules/schedule { Side }
 import ../rules/setbacks { Setback }
 import ../rules/timeline { Span, both_busy, busy, overview, run_span, strips }
 import ../text/words
-import ./print { Name, if_nobody_gave_way }
+import ./typesetting { Name, if_nobody_gave_way }
 
 const would_collide = " Red is where they would collide {if_nobody_gave_way}."
 

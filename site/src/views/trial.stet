@@ -4,7 +4,7 @@ import ../rules/job { week }
 import ../rules/remedies { Remedy }
 import ../rules/schedule { Side }
 import ../text/words
-import ./print { Name }
+import ./typesetting { Name }
 
 // The run that's entered for a `start` past day 7. If a job repeats every few minutes, the run
 // before its round start may be past day 7 too.

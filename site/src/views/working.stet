@@ -5,7 +5,7 @@ import ../rules/fold { gap }
 import ../rules/job { day }
 import ../rules/schedule { Side }
 import ../text/words { minutes, period, times }
-import ./print { Article, Division, Name, Term, if_nobody_gave_way }
+import ./typesetting { Article, Division, Name, Term, if_nobody_gave_way }
 import ./timelines { Overview, Strips }
 
 const year = 365 * day

@@ -8,7 +8,7 @@ import ../rules/setbacks { Setback, longest_gap, setbacks, toll_in_list }
 import ../rules/toll { Toll }
 import ../text/words { counted, minutes, moment, stamp }
 import ./paged_list { PagedList, max_printed }
-import ./print { Article, Name, Term }
+import ./typesetting { Article, Name, Term }
 import ./timelines { RealRuns }
 import ./trial { TrialNote, past_day_7 }
 

@@ -3,7 +3,7 @@ import ../desk
 import ../rules/tally { minutes_in_list }
 import ../text/words
 import ./paged_list { PagedList, max_printed }
-import ./print { Article, Term, if_nobody_gave_way }
+import ./typesetting { Article, Term, if_nobody_gave_way }
 import ./timelines { Meeting }
 
 const headings = [
@@ -41,12 +41,12 @@ pub view Listing() {
       </i>
     }
     view plate() {
-      if count > 0 { <Ledger/> }
+      if count > 0 { <CollisionList/> }
     }
   </Article>
 }
 
-view Ledger() {
+view CollisionList() {
   <PagedList rows={desk.listed} label="Collisions" headings={headings}>
     view cell(collision, field) {
       match field {
