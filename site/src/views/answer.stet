@@ -3,9 +3,10 @@ import ../rules/offers { gentlest }
 import ../rules/schedule { Side }
 import ../rules/toll { Toll }
 import ../text/words
+import ./buttons { DelayButton }
+import ./suggestions { OfferItem, RoundStarts, no_interval }
+import ./trial { TrialNote }
 import ./typesetting { Name }
-import ./remedy { OfferItem, RoundStarts, no_interval }
-import ./trial { DelayButton, TrialNote }
 
 const no_cut = "They collide, and neither a start time nor a cut in whole minutes can part them."
 

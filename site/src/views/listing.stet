@@ -3,8 +3,8 @@ import ../desk
 import ../rules/tally { minutes_in_list }
 import ../text/words
 import ./paged_list { PagedList, max_printed }
-import ./typesetting { Article, Term, if_nobody_gave_way }
 import ./timelines { Meeting }
+import ./typesetting { Article, Term, if_nobody_gave_way }
 
 const headings = [
   ("number", "No."), ("begins", "Begins"), ("lasts", "Lasts"), ("runs", "The two runs"),

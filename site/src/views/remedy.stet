@@ -4,14 +4,13 @@ import ../rules/arcs { arc_of }
 import ../rules/fold { gap, turn }
 import ../rules/job { week }
 import ../rules/leeway { leeway }
-import ../rules/offers { Offer }
-import ../rules/remedies { Remedy, nearest_interval, round_start, shortenings }
+import ../rules/remedies { Remedy, nearest_interval, shortenings }
 import ../rules/schedule { Side }
 import ../text/words { minutes, moment }
+import ./buttons { DelayButton, TryButton }
+import ./suggestions { OfferItem, RoundStarts, no_interval }
+import ./trial { TrialNote, past_day_7 }
 import ./typesetting { Article, Name, Term, if_nobody_gave_way }
-import ./trial { DelayButton, TrialNote, past_day_7 }
-
-pub const no_interval = "No new interval for either job alone will do."
 
 pub view Remedying() {
   if desk.is_clear {
@@ -78,39 +77,6 @@ view Delaying(best: Remedy, other: Remedy) {
   </Article>
 }
 
-// Offers each of these jobs' round start, or warns of one that collides.
-pub view RoundStarts(sides: List<Side>, place: Literal) {
-  live found = sides.filter_map(side => round_start(desk.jobs, side).map(round => (side, round)))
-
-  if @found.is_empty() { return }
-  <ul class="options rounds">
-    for (side, round) in @found key side {
-      <li>
-        match round {
-          :clear(remedy) => <RoundOffer remedy={remedy} id="{place}-{side.name}"/>
-          :collides(start) => {
-            <span>
-              <em class="caution">"Do not round"</em> " the start of " <Name side={side}/>
-              " up to {moment(start)}, or they will collide again."
-            </span>
-          }
-        }
-      </li>
-    }
-  </ul>
-}
-
-view RoundOffer(remedy: Remedy, id: HtmlName) {
-  start = remedy.delayed_start()
-
-  <span id={id}>
-    "For a round time, start " <Name side={remedy.delayed}/>
-    " at {moment(start)}, which is {minutes(remedy.delay)} later."
-    if start >= week { " {past_day_7(remedy.delayed, start)}" }
-  </span>
-  <TryButton described_by={id} on.press={desk.try_remedy(remedy)}/>
-}
-
 // The delay as a subtraction of two places on the dial, borrowing a turn if it has to.
 view DelaySum(remedy: Remedy) {
   fixed = desk.jobs.job(remedy.delayed.other())
@@ -151,6 +117,9 @@ view Shortening() {
         }
       </ul>
     }
+
+    // A note goes where its button was. Of the buttons here, only an offer leaves this article
+    // showing, and only an offer changes the choice. § 7's best delay has its note in § 7.
     if desk.trial is some(tried) and tried.entered.choice != tried.chosen { <TrialNote/> }
     view margin() {
       <Term amount={desk.jobs.a.length + desk.jobs.b.length} note="the runs now"/>
@@ -169,29 +138,6 @@ view Options(kind: Literal, remedies: List<Remedy>) {
       </li>
     }
   </ul>
-}
-
-// The options stay after an offer is taken, so the rest of a double click mustn't press one.
-view TryButton(described_by: HtmlName, on.press) {
-  <button
-    class="try"
-    aria-describedby={described_by}
-    on.click={if event.click_count < 2 { on.press() }}
-  >
-    "Try it"
-  </button>
-}
-
-pub view OfferItem(offer: Offer, opening: Str, id: HtmlName) {
-  <li>
-    <span id={id}>
-      "{opening} " <Name side={offer.giver}/> " give way"
-      if offer.delay == 0 { " with no delay" } else { " and start {minutes(offer.delay)} later" }
-      ", skipping {offer.toll.skipped.with_commas()} of its {offer.toll.runs().with_commas()} runs "
-      "in a pattern."
-    </span>
-    <TryButton described_by={id} on.press={desk.try_offer(offer)}/>
-  </li>
 }
 
 view Instructions(remedy: Remedy) {

@@ -1,9 +1,9 @@
 import ../desk
 import ../quantity { Quantity, job_quantities }
 import ../rules/job { week }
-import ../rules/remedies { Remedy }
 import ../rules/schedule { Side }
 import ../text/words
+import ./buttons { PutBackButton }
 import ./typesetting { Name }
 
 // The run that's entered for a `start` past day 7. If a job repeats every few minutes, the run
@@ -18,12 +18,6 @@ fn run_entered(side: Side, start: Int) -> Str {
 
 pub fn past_day_7(side: Side, start: Int) -> Text {
   "That is past day 7, so the page will enter {run_entered(side, start)} as the first."
-}
-
-pub view DelayButton(remedy: Remedy) {
-  <button class="try delay" on.click={desk.try_remedy(remedy)}>
-    "Delay {desk.current.name(remedy.delayed)} by {words.minutes(remedy.delay)}"
-  </button>
 }
 
 fn change_text(quantity: Quantity, was: Int, now: Int) -> Text {
@@ -61,9 +55,6 @@ pub view TrialNote() {
         </span>
       }
     }
-    // This appears where the remedy's button was, so the rest of a double click mustn't press it.
-    <button class="link" on.click={if event.click_count < 2 { desk.undo_remedy() }}>
-      "Put it back"
-    </button>
+    <PutBackButton/>
   </div>
 }

@@ -5,8 +5,8 @@ import ../rules/fold { gap }
 import ../rules/job { day }
 import ../rules/schedule { Side }
 import ../text/words { minutes, period, times }
-import ./typesetting { Article, Division, Name, Term, if_nobody_gave_way }
 import ./timelines { Overview, Strips }
+import ./typesetting { Article, Division, Name, Term, if_nobody_gave_way }
 
 const year = 365 * day
 

@@ -8,9 +8,9 @@ import ../rules/setbacks { Setback, longest_gap, setbacks, toll_in_list }
 import ../rules/toll { Toll }
 import ../text/words { counted, minutes, moment, stamp }
 import ./paged_list { PagedList, max_printed }
-import ./typesetting { Article, Name, Term }
 import ./timelines { RealRuns }
 import ./trial { TrialNote, past_day_7 }
+import ./typesetting { Article, Name, Term }
 
 const headings = [("number", "No."), ("due", "Due"), ("fate", "Fate"), ("again", "Again at")]
 
