@@ -6,6 +6,7 @@ import ./link
 import ./problem { Choice, Problem }
 import ./quantity { Quantity }
 import ./rules/advice { advise }
+import ./rules/advised_start { AdvisedStart }
 import ./rules/arcs { shared_arcs }
 import ./rules/fold
 import ./rules/giving_way { way_of }
@@ -67,9 +68,9 @@ pub fn nudge(side: Side, minutes: Int) {
   set_amount(side, :start, @jobs.job(side).moved(minutes).start)
 }
 
-// A remedy that was tried on the problem `entered`, and left the jobs `after` and the choice
-// `chosen`. It advised that the `delayed` job first start at `start`, which may be past day 7.
-pub data Trial { entered: Problem, after: Schedule, chosen: Choice, delayed: Side, start: Int }
+// A remedy that was tried on the problem `entered`. It advised `start`, and left the jobs `after`
+// and the choice `chosen`.
+pub data Trial { entered: Problem, after: Schedule, chosen: Choice, start: AdvisedStart }
 
 var last_trial: Trial? = none
 
@@ -80,23 +81,15 @@ pub live trial = if @last_trial is some(last) and last.after == @jobs and last.c
   none
 }
 
-fn begin_trial(after: Schedule, chosen: Choice, delayed: Side, delay: Int) {
-  start = @jobs.job(delayed).start + delay
-  @last_trial = Trial { entered: @current, after, chosen, delayed, start }
+fn begin_trial(after: Schedule, chosen: Choice, start: AdvisedStart) {
+  @last_trial = Trial { entered: @current, after, chosen, start }
   reschedule(after, chosen)
 }
 
-pub fn try_remedy(remedy: Remedy) {
-  begin_trial(remedy.after, @choice, remedy.delayed, remedy.delay)
-}
+pub fn try_remedy(remedy: Remedy) { begin_trial(remedy.after, @choice, remedy.start) }
 
 pub fn try_offer(offer: Offer) {
-  begin_trial(
-    offer.after,
-    Choice { giver: offer.giver, wait: offer.wait },
-    offer.giver,
-    offer.delay,
-  )
+  begin_trial(offer.after, Choice { giver: offer.giver, wait: offer.wait }, offer.start)
 }
 
 pub fn undo_remedy() {

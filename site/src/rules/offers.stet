@@ -1,4 +1,5 @@
 // The best start for a job that gives way, and which jobs the page offers to let do so.
+import ./advised_start { AdvisedStart, advised_start }
 import ./fold { spare }
 import ./giving_way { way_of }
 import ./job { Wait, can_be_parted }
@@ -6,13 +7,21 @@ import ./schedule { Schedule, Side }
 import ./toll { Toll, best_delay, toll_of }
 
 // Putting off `giver` by `delay` minutes gives `after`, where giving way costs it `toll`.
-pub data Offer { key giver: Side, wait: Wait, delay: Int, after: Schedule, toll: Toll }
+pub data Offer {
+  key giver: Side,
+  wait: Wait,
+  delay: Int,
+  start: AdvisedStart,
+  after: Schedule,
+  toll: Toll,
+}
 
 pub fn best_start(schedule: Schedule, giver: Side, wait: Wait) -> Offer {
   claim never panics
   claim terminates
   claim result.giver == giver and result.wait == wait
   claim result.delay == best_delay(way_of(schedule, giver, wait))
+  claim result.start == advised_start(schedule, giver, result.delay)
 
   // Only that job's first start changes, and the toll that's promised is the one that follows.
   claim way_of(result.after, giver, wait) == way_of(schedule, giver, wait).delayed(result.delay)
@@ -21,7 +30,8 @@ pub fn best_start(schedule: Schedule, giver: Side, wait: Wait) -> Offer {
 
   delay = best_delay(way_of(schedule, giver, wait))
   after = schedule.with_job(giver, schedule.job(giver).moved(delay))
-  Offer { giver, wait, delay, after, toll: toll_of(way_of(after, giver, wait)) }
+  start = advised_start(schedule, giver, delay)
+  Offer { giver, wait, delay, start, after, toll: toll_of(way_of(after, giver, wait)) }
 }
 
 // If the arcs can't fit, each job may give way with no waiting, unless it would lose all its runs.

@@ -1,4 +1,5 @@
 // The ways to separate two jobs: a delay, shorter runs, or another interval.
+import ./advised_start { AdvisedStart, advised_start }
 import ./fold { gap, is_clear, spare, turn }
 import ./fold_lemmas { dial_decides, goes_round, same_timetable, seen_from_the_other }
 import ./job { Job, Minutes, can_be_parted, hour, stay_clear, week }
@@ -9,15 +10,32 @@ pub type Remedy {
   pub readonly before: Schedule,
   pub readonly delayed: Side,
   pub readonly delay: Int,
+  pub readonly start: AdvisedStart,
   pub readonly after: Schedule,
 }
   // Both the advice and the schedule that the page makes of it stay clear for ever.
   claim stay_clear(@before.job(@delayed.other()), @before.job(@delayed), @delay)
   claim stay_clear(@after.a, @after.b, 0)
   claim @delay >= 0 and @after == @before.with_job(@delayed, @before.job(@delayed).moved(@delay))
+  claim @start == advised_start(@before, @delayed, @delay)
 
-// The first start that's advised. If it's past day 7, `after` has the run before it instead.
-pub fn Remedy.delayed_start(self) -> Int { @before.job(@delayed).start + @delay }
+// Puts off one job by `delay` minutes. That's a remedy just if the jobs then never collide.
+fn put_off(schedule: Schedule, delayed: Side, delay: Int) -> Remedy? {
+  require delay >= 0
+  claim (result is none)
+    == not stay_clear(schedule.job(delayed.other()), schedule.job(delayed), delay)
+  claim if result is some(remedy) {
+    remedy.before == schedule and remedy.delayed == delayed and remedy.delay == delay
+  }
+
+  (fixed, job) = (schedule.job(delayed.other()), schedule.job(delayed))
+  moved = job.moved(delay)
+  proof same_timetable(fixed, job, moved, turn(fixed, job), delay)
+  if not is_clear(fixed, moved) { return none }
+  proof seen_from_the_other(fixed, moved)
+  start = advised_start(schedule, delayed, delay)
+  Remedy { before: schedule, delayed, delay, start, after: schedule.with_job(delayed, moved) }
+}
 
 // The least that `moved` can be put off so as never to collide with `fixed`.
 pub fn smallest_delay(fixed: Job, moved: Job) -> Int? {
@@ -52,12 +70,8 @@ pub fn delay_one(schedule: Schedule, delayed: Side) -> Remedy? {
       == if later < week { later } else { later - schedule.job(delayed).interval }
   }
 
-  (fixed, job) = (schedule.job(delayed.other()), schedule.job(delayed))
-  delay = try smallest_delay(fixed, job)
-  moved = job.moved(delay)
-  proof same_timetable(fixed, job, moved, turn(fixed, job), delay)
-  proof seen_from_the_other(fixed, moved)
-  Remedy { before: schedule, delayed, delay, after: schedule.with_job(delayed, moved) }
+  delay = try smallest_delay(schedule.job(delayed.other()), schedule.job(delayed))
+  put_off(schedule, delayed, delay)
 }
 
 // The smallest delay for each job, with the shorter first. There are none if the arcs can't fit.
@@ -105,7 +119,7 @@ pub fn round_start(schedule: Schedule, delayed: Side) -> RoundStart? {
   claim if result is some(:clear(remedy)) {
     remedy.before == schedule
       and remedy.delayed == delayed
-      and is_next_mark(remedy.delayed_start(), exact)
+      and is_next_mark(remedy.start.time, exact)
   }
 
   // Nobody is warned off a start that would have done.
@@ -117,13 +131,8 @@ pub fn round_start(schedule: Schedule, delayed: Side) -> RoundStart? {
   earliest = job.start + try smallest_delay(fixed, job)
   mark = earliest.ceil_div(minutes_between_marks) * minutes_between_marks
   if mark == earliest { return none }
-
-  delay = mark - job.start
-  moved = job.moved(delay)
-  proof same_timetable(fixed, job, moved, turn(fixed, job), delay)
-  if not is_clear(fixed, moved) { return :collides(mark) }
-  proof seen_from_the_other(fixed, moved)
-  :clear(Remedy { before: schedule, delayed, delay, after: schedule.with_job(delayed, moved) })
+  remedy = put_off(schedule, delayed, mark - job.start) else return :collides(mark)
+  :clear(remedy)
 }
 
 // Whether `cut` is the same job, with a run that's no longer.

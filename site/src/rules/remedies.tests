@@ -31,7 +31,7 @@ test "in a tie, the second job waits" {
 // The second job's round start, and whether it's clear.
 fn rounded(a: Job, b: Job) -> (Int, Bool)? {
   match try round_start(Schedule { a, b }, :b) {
-    :clear(remedy) => (remedy.delayed_start(), true)
+    :clear(remedy) => (remedy.start.time, true)
     :collides(start) => (start, false)
   }
 }

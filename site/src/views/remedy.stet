@@ -2,14 +2,14 @@
 import ../desk
 import ../rules/arcs { arc_of }
 import ../rules/fold { gap, turn }
-import ../rules/job { week }
 import ../rules/leeway { leeway }
 import ../rules/remedies { Remedy, nearest_interval, shortenings }
 import ../rules/schedule { Side }
-import ../text/words { minutes, moment }
+import ../text/words { minutes }
+import ./advised_start { StartInstead }
 import ./buttons { DelayButton, TryButton }
 import ./suggestions { OfferItem, RoundStarts, no_interval }
-import ./trial { TrialNote, past_day_7 }
+import ./trial { TrialNote }
 import ./typesetting { Article, Name, Term, if_nobody_gave_way }
 
 pub view Remedying() {
@@ -58,15 +58,12 @@ view Alternative() {
 }
 
 view Delaying(best: Remedy, other: Remedy) {
-  start = desk.jobs.job(best.delayed).start
-
   <Article number={5} title="The smallest delay">
     <Alternative/>
     <p>
       "Turn the arc of " <Name side={best.delayed}/> " forward until it starts just where "
       <Name side={other.delayed}/> " ends. That takes " <strong>{minutes(best.delay)}</strong>
-      ", and no less will do. Start it at {moment(best.delayed_start())} instead of {moment(start)}."
-      if best.delayed_start() >= week { " {past_day_7(best.delayed, best.delayed_start())}" }
+      ", and no less will do. " <StartInstead start={best.start}/>
     </p>
     <p>
       "If " <Name side={other.delayed}/> " is to wait instead, it must wait {minutes(other.delay)}."

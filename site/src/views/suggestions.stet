@@ -1,12 +1,11 @@
 // What both the Answer and § 5 suggest, in the same words.
 import ../desk
-import ../rules/job { week }
 import ../rules/offers { Offer }
 import ../rules/remedies { Remedy, round_start }
 import ../rules/schedule { Side }
 import ../text/words { minutes, moment }
+import ./advised_start { WillEnter }
 import ./buttons { TryButton }
-import ./trial { past_day_7 }
 import ./typesetting { Name }
 
 pub const no_interval = "No new interval for either job alone will do."
@@ -34,12 +33,10 @@ pub view RoundStarts(sides: List<Side>, place: Literal) {
 }
 
 view RoundOffer(remedy: Remedy, id: HtmlName) {
-  start = remedy.delayed_start()
-
   <span id={id}>
     "For a round time, start " <Name side={remedy.delayed}/>
-    " at {moment(start)}, which is {minutes(remedy.delay)} later."
-    if start >= week { " {past_day_7(remedy.delayed, start)}" }
+    " at {moment(remedy.start.time)}, which is {minutes(remedy.delay)} later."
+    <WillEnter start={remedy.start}/>
   </span>
   <TryButton described_by={id} on.press={desk.try_remedy(remedy)}/>
 }

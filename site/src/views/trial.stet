@@ -1,24 +1,10 @@
 import ../desk
 import ../quantity { Quantity, job_quantities }
-import ../rules/job { week }
 import ../rules/schedule { Side }
 import ../text/words
+import ./advised_start { HasEntered }
 import ./buttons { PutBackButton }
 import ./typesetting { Name }
-
-// The run that's entered for a `start` past day 7. If a job repeats every few minutes, the run
-// before its round start may be past day 7 too.
-fn run_entered(side: Side, start: Int) -> Str {
-  if start - desk.jobs.job(side).interval < week {
-    "the run before it"
-  } else {
-    "the last run of day 7"
-  }
-}
-
-pub fn past_day_7(side: Side, start: Int) -> Text {
-  "That is past day 7, so the page will enter {run_entered(side, start)} as the first."
-}
 
 fn change_text(quantity: Quantity, was: Int, now: Int) -> Text {
   if quantity == :start {
@@ -48,12 +34,7 @@ pub view TrialNote() {
           <span><Name side={side}/> " now {change_text(quantity, was, now)}. "</span>
         }
       }
-      if side == trial.delayed and trial.start >= week {
-        <span>
-          "The delay is to {words.moment(trial.start)}. "
-          "That is past day 7, so the page has entered {run_entered(side, trial.start)}. "
-        </span>
-      }
+      if side == trial.start.side { <HasEntered start={trial.start}/> }
     }
     <PutBackButton/>
   </div>

@@ -1,15 +1,15 @@
 // The seventh article, which follows the runs of a job that gives way as they really go.
 import ../desk
 import ../rules/giving_way { GivingWay }
-import ../rules/job { week }
 import ../rules/offers { best_start }
 import ../rules/schedule { Side }
 import ../rules/setbacks { Setback, longest_gap, setbacks, toll_in_list }
 import ../rules/toll { Toll }
-import ../text/words { counted, minutes, moment, stamp }
+import ../text/words { counted, minutes, stamp }
+import ./advised_start { StartInstead }
 import ./paged_list { PagedList, max_printed }
 import ./timelines { RealRuns }
-import ./trial { TrialNote, past_day_7 }
+import ./trial { TrialNote }
 import ./typesetting { Article, Name, Term }
 
 const headings = [("number", "No."), ("due", "Due"), ("fate", "Fate"), ("again", "Again at")]
@@ -80,8 +80,6 @@ fn saving(now: Toll, then: Toll) -> Text {
 view BestDelay(giver: Side, fates: Toll) {
   live best = best_start(desk.jobs, giver, desk.choice.wait)
 
-  start = desk.jobs.job(giver).start
-
   if @best.delay == 0 {
     <p>"No delay would save anything, so its start is " <strong>"already best"</strong> "."</p>
   } else {
@@ -89,8 +87,7 @@ view BestDelay(giver: Side, fates: Toll) {
       "Its best delay is " <strong>{minutes(@best.delay)}</strong>
       ", which saves {saving(fates, @best.toll)}. "
       "That leaves {@best.toll.skipped.with_commas()} skipped and {minutes(@best.toll.waited)} waited. "
-      "Start it at {moment(start + @best.delay)} instead of {moment(start)}."
-      if start + @best.delay >= week { " {past_day_7(giver, start + @best.delay)}" }
+      <StartInstead start={@best.start}/>
     </p>
     <div class="choices">
       <button class="try" on.click={desk.try_offer(@best)}>"Try the best delay"</button>
