@@ -4,12 +4,12 @@ import ./rules/schedule { Side }
 import ./views/answer { Answer }
 import ./views/colophon { Colophon }
 import ./views/dial { Dial }
+import ./views/giving_way { Yielding }
 import ./views/job_fields { ChoiceFields, JobFields }
 import ./views/listing { Listing }
 import ./views/remedy { Remedying }
 import ./views/title { Title }
 import ./views/working { Fitting, Folding, Placing, Repeating }
-import ./views/yielding { Yielding }
 
 const config = site.Config { base: "./" }
 

@@ -9,13 +9,13 @@ import ./rules/advice { advise }
 import ./rules/advised_start { AdvisedStart }
 import ./rules/arcs { shared_arcs }
 import ./rules/fold
-import ./rules/giving_way { way_of }
-import ./rules/offers { Offer, offers_for }
+import ./rules/giving_way/fate { way_of }
+import ./rules/giving_way/offers { Offer, offers_for }
+import ./rules/giving_way/toll { toll_of }
 import ./rules/pattern { collisions, pattern_of }
 import ./rules/remedies { Remedy }
 import ./rules/schedule { Schedule, Side }
 import ./rules/tally { minutes_in_list, minutes_on_dial }
-import ./rules/toll { toll_of }
 
 live linked =
   link.read(router.query("a") else "", router.query("b") else "", way: router.query("way"))

@@ -2,7 +2,7 @@
 import test_tabs { BrowserTab, css, open_tab }
 import ./link
 import ./problem { Problem }
-import ./rules/giving_way { GivingWay }
+import ./rules/giving_way/fate { GivingWay }
 import ./rules/job { Job }
 import ./rules/schedule { Side }
 import ./text/reading { read_span, read_start }

@@ -4,13 +4,13 @@ import test_tabs { BrowserTab, css }
 import ../reader {
   all_clear, amounts, job_in_fields, listed_rows, open_jobs, open_way, put_back, sentences, verdict,
 }
-import ../rules/giving_way { GivingWay }
+import ../rules/giving_way/fate { GivingWay }
+import ../rules/giving_way/way_model {
+  SmallWay, slow_best_delay, slow_delayed, slow_longest_gap, slow_rows, slow_toll,
+}
 import ../rules/job { Job, day, hour, week }
 import ../rules/model { SmallJobs, slow_collisions, slow_delay, slow_pattern }
 import ../rules/schedule { Side }
-import ../rules/way_model {
-  SmallWay, slow_best_delay, slow_delayed, slow_longest_gap, slow_rows, slow_toll,
-}
 import ../text/words { counted, minutes, short_span, stamp }
 
 with test_tabs

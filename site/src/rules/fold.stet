@@ -1,6 +1,6 @@
 // Folds the endless timeline onto a dial, where one look settles whether two jobs ever collide.
-import ./job { Job, Minutes, can_be_parted, stay_clear }
 import ./fold_lemmas { dial_decides }
+import ./job { Job, Minutes, can_be_parted, stay_clear }
 
 // The minutes in one turn of the dial, which is the longest span that divides both intervals.
 pub fn turn(a: Job, b: Job) -> Minutes {

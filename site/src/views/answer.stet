@@ -1,7 +1,7 @@
 import ../desk
-import ../rules/offers { gentlest }
+import ../rules/giving_way/offers { gentlest }
+import ../rules/giving_way/toll { Toll }
 import ../rules/schedule { Side }
-import ../rules/toll { Toll }
 import ../text/words
 import ./buttons { DelayButton }
 import ./suggestions { OfferItem, RoundStarts, no_interval }

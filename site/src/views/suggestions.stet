@@ -1,6 +1,6 @@
 // What both the Answer and § 5 suggest, in the same words.
 import ../desk
-import ../rules/offers { Offer }
+import ../rules/giving_way/offers { Offer }
 import ../rules/remedies { Remedy, round_start }
 import ../rules/schedule { Side }
 import ../text/words { minutes, moment }

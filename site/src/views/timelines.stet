@@ -1,11 +1,11 @@
 // The pictures of the timeline, straight and folded.
 import ../desk
 import ../rules/arcs { Arc, arc_of }
-import ../rules/giving_way { GivingWay }
+import ../rules/giving_way/fate { GivingWay }
+import ../rules/giving_way/real_runs { PicturedRun, around, runs_pictured }
+import ../rules/giving_way/setbacks { Setback }
 import ../rules/pattern { Collision }
-import ../rules/real_runs { PicturedRun, around, runs_pictured }
 import ../rules/schedule { Side }
-import ../rules/setbacks { Setback }
 import ../rules/timeline { Span, both_busy, busy, overview, run_span, strips }
 import ../text/words
 import ./typesetting { Name, if_nobody_gave_way }

@@ -1,10 +1,10 @@
 import test_tabs { BrowserTab, css, open_tab }
 import ../reader { open_jobs, open_sync, open_way, open_with }
+import ../rules/giving_way/way_model { SmallWay, slow_rows, slow_start }
 import ../rules/job { Job, day, hour }
 import ../rules/model {
   Early, Few, SmallJobs, is_running, slow_collisions, slow_pattern, slow_turn,
 }
-import ../rules/way_model { SmallWay, slow_rows, slow_start }
 import ../text/reading { read_start }
 
 with test_tabs

@@ -1,8 +1,8 @@
 // What becomes of each run of a job that gives way to the other.
-import ./fold_lemmas { whole_turns }
-import ./job { Job, Runs, Wait, begins, collide, ends }
-import ./pattern { pattern_of }
-import ./schedule { Schedule, Side }
+import ../fold_lemmas { whole_turns }
+import ../job { Job, Runs, Wait, begins, collide, ends }
+import ../pattern { pattern_of }
+import ../schedule { Schedule, Side }
 
 // `job` gives way to `other`, which never changes. A run may be held for up to `wait` minutes.
 pub data GivingWay { job: Job, other: Job, wait: Wait }

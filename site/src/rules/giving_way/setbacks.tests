@@ -1,5 +1,5 @@
-import ./job { Job, week }
-import ./pattern { collisions }
+import ../job { Job, week }
+import ../pattern { collisions }
 import ./way_model { SmallWay, backup, slow_longest_gap, slow_rows, sync }
 
 expect longest_gap(sync(2, 14)) == 120

@@ -1,9 +1,9 @@
 // § 7's list, § 6's and the dial are worked out separately. They agree on which runs would collide.
-import ./fold { is_clear, turn }
-import ./giving_way { fates_repeat, way_of, would_collide }
-import ./job { Runs, Wait, collide }
-import ./pattern { Collision, collisions, pattern_of }
-import ./schedule { Schedule, Side }
+import ../fold { is_clear, turn }
+import ../job { Runs, Wait, collide }
+import ../pattern { Collision, collisions, pattern_of }
+import ../schedule { Schedule, Side }
+import ./fate { fates_repeat, way_of, would_collide }
 import ./setbacks { is_set_back, setbacks }
 
 spec fn run_in(entry: Collision, side: Side) -> Int {

@@ -1,9 +1,9 @@
 // The proof that what a pattern costs depends only on where the job's arc lies on the dial.
-import ./fold { turn }
-import ./fold_lemmas { runs_apart, whole_turns }
-import ./giving_way { GivingWay, steady_fate }
-import ./job { ends }
-import ./pattern { pattern_of }
+import ../fold { turn }
+import ../fold_lemmas { runs_apart, whole_turns }
+import ../job { ends }
+import ../pattern { pattern_of }
+import ./fate { GivingWay, steady_fate }
 
 // The runs skipped and the minutes waited, in `count` runs from one that's due at `due`.
 pub spec fn cost(way: GivingWay, due: Int, count: Int) -> (Int, Int) {

@@ -1,8 +1,8 @@
 // The gaps between the real starts of a job that gives way, and why two patterns show them all.
-import ./fold_lemmas { whole_turns }
-import ./giving_way { Fate, GivingWay, steady_fate }
-import ./job { begins, ends }
-import ./pattern { pattern_of }
+import ../fold_lemmas { whole_turns }
+import ../job { begins, ends }
+import ../pattern { pattern_of }
+import ./fate { Fate, GivingWay, steady_fate }
 
 // A run's fate, however late it is. `fate` itself only takes one whose minute fits in 64 bits.
 pub spec fn fate_of(way: GivingWay, run: Int) -> Fate {

@@ -1,10 +1,10 @@
 // The seventh article, which follows the runs of a job that gives way as they really go.
 import ../desk
-import ../rules/giving_way { GivingWay }
-import ../rules/offers { best_start }
+import ../rules/giving_way/fate { GivingWay }
+import ../rules/giving_way/offers { best_start }
+import ../rules/giving_way/setbacks { Setback, longest_gap, setbacks, toll_in_list }
+import ../rules/giving_way/toll { Toll }
 import ../rules/schedule { Side }
-import ../rules/setbacks { Setback, longest_gap, setbacks, toll_in_list }
-import ../rules/toll { Toll }
 import ../text/words { counted, minutes, stamp }
 import ./advised_start { StartInstead }
 import ./paged_list { PagedList, max_printed }

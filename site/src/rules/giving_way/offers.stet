@@ -1,9 +1,9 @@
 // The best start for a job that gives way, and which jobs the page offers to let do so.
-import ./advised_start { AdvisedStart, advised_start }
-import ./fold { spare }
-import ./giving_way { way_of }
-import ./job { Wait, can_be_parted }
-import ./schedule { Schedule, Side }
+import ../advised_start { AdvisedStart, advised_start }
+import ../fold { spare }
+import ../job { Wait, can_be_parted }
+import ../schedule { Schedule, Side }
+import ./fate { way_of }
 import ./toll { Toll, best_delay, toll_of }
 
 // Putting off `giver` by `delay` minutes gives `after`, where giving way costs it `toll`.

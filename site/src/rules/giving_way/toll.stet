@@ -1,8 +1,8 @@
 // What giving way costs a job in each pattern.
-import ./fold { turn }
-import ./fold_lemmas { turns_in }
-import ./giving_way { GivingWay, phase_decides }
-import ./job { begins, week }
+import ../fold { turn }
+import ../fold_lemmas { turns_in }
+import ../job { begins, week }
+import ./fate { GivingWay, phase_decides }
 import ./toll_lemmas { cost, pattern_cost, turns_cost_nothing }
 
 // How many runs have each fate, and the minutes that the held ones wait.

@@ -1,4 +1,4 @@
-import ./job { Job }
+import ../job { Job }
 import ./way_model { backup, sync }
 
 // Each offer's job, its delay, and how many of how many runs it skips.

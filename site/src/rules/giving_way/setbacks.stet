@@ -1,9 +1,9 @@
 // The held and skipped runs of a job that gives way, and the gaps that they leave.
-import ./gap_lemmas {
+import ./fate { Fate, GivingWay }
+import ./starts_lemmas {
   Gap, comes_again, fate_is_known, goes_ahead, is_real, minutes_in, really_begins,
   two_patterns_suffice,
 }
-import ./giving_way { Fate, GivingWay }
 import ./toll { Toll, toll_of }
 
 // One held run, or `count` runs that are skipped one after another from `run` on.

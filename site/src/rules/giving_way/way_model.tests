@@ -1,8 +1,8 @@
-// A slow, plain model of giving way, from the ticket's words. It walks through minutes, and calls
-// none of the rules.
-import ./giving_way { GivingWay }
-import ./job { Job, week }
-import ./model { Early, SmallJobs, is_running, slow_pattern }
+// A slow, plain model of giving way, from its rules in README.md. It walks through minutes, and
+// calls none of the code that it checks.
+import ../job { Job, week }
+import ../model { Early, SmallJobs, is_running, slow_pattern }
+import ./fate { GivingWay }
 import ./toll { Toll }
 
 pub data SmallWay { small: SmallJobs, is_swapped: Bool, wait: Early }

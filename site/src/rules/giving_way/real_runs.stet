@@ -1,8 +1,8 @@
 // What § 7 pictures: the runs of a job that gives way, as they really go.
-import ./giving_way { Fate, GivingWay }
-import ./job { begins, ends }
+import ../job { begins, ends }
+import ../timeline { Span }
+import ./fate { Fate, GivingWay }
 import ./setbacks { Setback }
-import ./timeline { Span }
 
 // Each run of the job that gives way needs room for a mark, on a phone too.
 const max_runs_marked = 22
