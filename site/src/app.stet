@@ -4,7 +4,7 @@ import ./rules/schedule { Side }
 import ./views/answer { Answer }
 import ./views/colophon { Colophon }
 import ./views/dial { Dial }
-import ./views/giving_way { Yielding }
+import ./views/giving_way { GivingWayArticle }
 import ./views/job_fields { ChoiceFields, JobFields }
 import ./views/listing { Listing }
 import ./views/remedy { Remedying }
@@ -38,7 +38,7 @@ view Page() {
       <Fitting/>
       <Remedying/>
       <Listing/>
-      <Yielding/>
+      <GivingWayArticle/>
       <Colophon/>
     </article>
   </main>

@@ -9,9 +9,9 @@ import ./rules/advice { advise }
 import ./rules/advised_start { AdvisedStart }
 import ./rules/arcs { shared_arcs }
 import ./rules/fold
-import ./rules/giving_way/fate { way_of }
+import ./rules/giving_way/fate { GivingWay, way_of }
 import ./rules/giving_way/offers { Offer, offers_for }
-import ./rules/giving_way/toll { toll_of }
+import ./rules/giving_way/toll { Toll, toll_of }
 import ./rules/pattern { collisions, pattern_of }
 import ./rules/remedies { Remedy }
 import ./rules/schedule { Schedule, Side }
@@ -37,13 +37,21 @@ pub live shared_minutes = minutes_on_dial(@shared)
 pub live delays = remedies.delays(@jobs)
 pub live advised = advise(@jobs)
 
+// Which job gives way, the rule that it goes by, and what that costs it in each pattern.
+pub data Outcome { giver: Side, way: GivingWay, toll: Toll }
+
 pub live choice = @current.choice
-pub live way = @choice.giver.map(giver => way_of(@jobs, giver, @choice.wait))
-pub live fates = @way.map(toll_of)
-pub live offered = if @way is none { offers_for(@jobs) } else { List<Offer>() }
+
+// This is none while neither job gives way.
+pub live giving_way = @choice.giver.map(giver => {
+  way = way_of(@jobs, giver, @choice.wait)
+  Outcome { giver, way, toll: toll_of(way) }
+})
+
+pub live offered = if @giving_way is none { offers_for(@jobs) } else { List<Offer>() }
 
 // The runs collide as they're due, but not as they really go.
-pub live is_averted = @way is not none and not @is_clear
+pub live is_averted = @giving_way is not none and not @is_clear
 
 pub fn rename(side: Side, name: Str) {
   router.step(link.write(@current.with_name(side, name)), name: "{side.name} name")

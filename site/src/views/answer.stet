@@ -1,6 +1,5 @@
-import ../desk
+import ../desk { Outcome }
 import ../rules/giving_way/offers { gentlest }
-import ../rules/giving_way/toll { Toll }
 import ../rules/schedule { Side }
 import ../text/words
 import ./buttons { DelayButton }
@@ -12,12 +11,12 @@ const no_cut = "They collide, and neither a start time nor a cut in whole minute
 
 // The result in brief, for a reader who won't stay for the working.
 pub view Answer() {
-  is_success = desk.is_clear or (desk.fates is some(fates) and not fates.skips_all())
+  is_success = desk.is_clear or (desk.giving_way is some(outcome) and not outcome.toll.skips_all())
 
   <section class="answer" class.is-clear={is_success} aria-live="polite" tabindex="-1">
     <h2>"Answer"</h2>
-    if desk.is_averted and (desk.choice.giver, desk.fates) is (some(giver), some(fates)) {
-      <GivenWay giver={giver} fates={fates}/>
+    if desk.is_averted and desk.giving_way is some(outcome) {
+      <GivingWayVerdict outcome={outcome}/>
     } else if desk.listed.first() is some(first) {
       <p class="verdict"><Verdict/></p>
       <p>
@@ -53,9 +52,11 @@ fn how_many_are(count: Int) -> Text {
   }
 }
 
-view GivenWay(giver: Side, fates: Toll) {
+view GivingWayVerdict(outcome: Outcome) {
+  (giver, toll) = (outcome.giver, outcome.toll)
+
   <p class="verdict">
-    if fates.skips_all() {
+    if toll.skips_all() {
       "Take care: by giving way, " <Name side={giver}/> " " <strong>"would never run"</strong>
       " once both jobs have begun."
     } else {
@@ -63,8 +64,8 @@ view GivenWay(giver: Side, fates: Toll) {
     }
   </p>
   <p>
-    "It has {words.counted(fates.runs(), "run")} in every {words.period(words.span(desk.whole.length))}: "
-    "{how_many_are(fates.skipped)} skipped, and {how_many_are(fates.held)} held."
+    "It has {words.counted(toll.runs(), "run")} in every {words.period(words.span(desk.whole.length))}: "
+    "{how_many_are(toll.skipped)} skipped, and {how_many_are(toll.held)} held."
   </p>
   <TrialNote/>
 }

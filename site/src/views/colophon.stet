@@ -18,7 +18,7 @@ pub view Colophon() {
     <p>
       "Time is counted in whole minutes from the midnight that begins day 1, on a clock that "
       "never changes for summer. Every run is taken to start on time"
-      if desk.way is not none { " unless it gives way" }
+      if desk.giving_way is not none { " unless it gives way" }
       ", and to last as long as stated."
     </p>
     <div class="choices">

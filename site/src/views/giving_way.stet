@@ -1,10 +1,9 @@
 // The seventh article, which follows the runs of a job that gives way as they really go.
-import ../desk
+import ../desk { Outcome }
 import ../rules/giving_way/fate { GivingWay }
 import ../rules/giving_way/offers { best_start }
 import ../rules/giving_way/setbacks { Setback, longest_gap, setbacks, toll_in_list }
 import ../rules/giving_way/toll { Toll }
-import ../rules/schedule { Side }
 import ../text/words { counted, minutes, stamp }
 import ./advised_start { StartInstead }
 import ./paged_list { PagedList, max_printed }
@@ -14,13 +13,14 @@ import ./typesetting { Article, Name, Term }
 
 const headings = [("number", "No."), ("due", "Due"), ("fate", "Fate"), ("again", "Again at")]
 
-live rows = desk.way.map(setbacks) else []
+live rows = desk.giving_way.map(outcome => setbacks(outcome.way)) else []
 
-pub view Yielding() {
-  (some(giver), some(way), some(fates)) = (desk.choice.giver, desk.way, desk.fates) else return
+pub view GivingWayArticle() {
+  outcome = desk.giving_way else return
+  (way, toll) = (outcome.way, outcome.toll)
 
   <Article number={7} title="Giving way">
-    <Rule giver={giver} way={way} fates={fates}/>
+    <Rule outcome={outcome}/>
     <p>
       if longest_gap(way) is some(longest) {
         "The longest time from one of its starts to the next is "
@@ -29,34 +29,36 @@ pub view Yielding() {
         <em class="caution">"Every run is skipped, so it would never run once both have begun."</em>
       }
     </p>
-    <BestDelay giver={giver} fates={fates}/>
+    <BestDelay outcome={outcome}/>
     <TrialNote/>
     view margin() {
       <div class="sum">
-        <Term amount={fates.on_time} note="on time"/>
-        <Term sign="+" amount={fates.held} note="held"/>
-        <Term sign="+" amount={fates.skipped} note="skipped"/>
+        <Term amount={toll.on_time} note="on time"/>
+        <Term sign="+" amount={toll.held} note="held"/>
+        <Term sign="+" amount={toll.skipped} note="skipped"/>
         <Term amount={way.runs_in_pattern()} note="in a pattern" is_total={true}/>
       </div>
-      <div class="sum"><Term amount={fates.waited} note="minutes waited"/></div>
+      <div class="sum"><Term amount={toll.waited} note="minutes waited"/></div>
     }
     view plate() {
       if @rows.first() is some(first) {
-        <RealRuns giver={giver} way={way} first={first}/>
+        <RealRuns outcome={outcome} first={first}/>
         <SetbackList way={way}/>
       }
     }
   </Article>
 }
 
-view Rule(giver: Side, way: GivingWay, fates: Toll) {
+view Rule(outcome: Outcome) {
+  Outcome { giver, way, toll } = outcome
+
   <p>
     if desk.is_clear {
       <Name side={giver}/> " is clear of " <Name side={giver.other()}/> " anyway, so "
       <strong>"no run needs to give way"</strong> "."
     } else {
-      <Name side={giver}/> " has {counted(fates.runs(), "run")} in a pattern, and "
-      <strong>"{(fates.held + fates.skipped).with_commas()} would collide"</strong> " with "
+      <Name side={giver}/> " has {counted(toll.runs(), "run")} in a pattern, and "
+      <strong>"{(toll.held + toll.skipped).with_commas()} would collide"</strong> " with "
       <Name side={giver.other()}/> ", as in § 6. "
       if way.wait == 0 {
         "Such a run may not wait, so it is skipped."
@@ -77,15 +79,15 @@ fn saving(now: Toll, then: Toll) -> Text {
   if waiting < 0 { "{saved}, for {minutes(-waiting)} more of waiting" } else { saved }
 }
 
-view BestDelay(giver: Side, fates: Toll) {
-  live best = best_start(desk.jobs, giver, desk.choice.wait)
+view BestDelay(outcome: Outcome) {
+  live best = best_start(desk.jobs, outcome.giver, outcome.way.wait)
 
   if @best.delay == 0 {
     <p>"No delay would save anything, so its start is " <strong>"already best"</strong> "."</p>
   } else {
     <p>
       "Its best delay is " <strong>{minutes(@best.delay)}</strong>
-      ", which saves {saving(fates, @best.toll)}. "
+      ", which saves {saving(outcome.toll, @best.toll)}. "
       "That leaves {@best.toll.skipped.with_commas()} skipped and {minutes(@best.toll.waited)} waited. "
       <StartInstead start={@best.start}/>
     </p>

@@ -1,11 +1,9 @@
 // The pictures of the timeline, straight and folded.
-import ../desk
+import ../desk { Outcome }
 import ../rules/arcs { Arc, arc_of }
-import ../rules/giving_way/fate { GivingWay }
 import ../rules/giving_way/real_runs { PicturedRun, around, runs_pictured }
 import ../rules/giving_way/setbacks { Setback }
 import ../rules/pattern { Collision }
-import ../rules/schedule { Side }
 import ../rules/timeline { Span, both_busy, busy, overview, run_span, strips }
 import ../text/words
 import ./typesetting { Name, if_nobody_gave_way }
@@ -133,7 +131,8 @@ pub view Meeting(collision: Collision) {
 }
 
 // The runs as they really go, around the `first` that gives way.
-pub view RealRuns(giver: Side, way: GivingWay, first: Setback) {
+pub view RealRuns(outcome: Outcome, first: Setback) {
+  (giver, way) = (outcome.giver, outcome.way)
   window = around(way, first)
   runs = runs_pictured(way, window)
   (held, skipped) =

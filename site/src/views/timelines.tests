@@ -5,6 +5,7 @@ import ../rules/job { Job, day, hour }
 import ../rules/model {
   Early, Few, SmallJobs, is_running, slow_collisions, slow_pattern, slow_turn,
 }
+import ../rules/schedule { Side }
 import ../text/reading { read_start }
 
 with test_tabs
