@@ -9,8 +9,9 @@ import ./rules/advice { advise }
 import ./rules/advised_start { AdvisedStart }
 import ./rules/arcs { shared_arcs }
 import ./rules/fold
+import ./rules/giving_way/best_start { BestStart }
 import ./rules/giving_way/fate { GivingWay, way_of }
-import ./rules/giving_way/offers { Offer, offers_for }
+import ./rules/giving_way/offers { offers_for }
 import ./rules/giving_way/toll { Toll, toll_of }
 import ./rules/pattern { collisions, pattern_of }
 import ./rules/remedies { Remedy }
@@ -48,7 +49,7 @@ pub live giving_way = @choice.giver.map(giver => {
   Outcome { giver, way, toll: toll_of(way) }
 })
 
-pub live offered = if @giving_way is none { offers_for(@jobs) } else { List<Offer>() }
+pub live offered = if @giving_way is none { offers_for(@jobs) } else { List<BestStart>() }
 
 // The runs collide as they're due, but not as they really go.
 pub live is_averted = @giving_way is not none and not @is_clear
@@ -96,8 +97,9 @@ fn begin_trial(after: Schedule, chosen: Choice, start: AdvisedStart) {
 
 pub fn try_remedy(remedy: Remedy) { begin_trial(remedy.after, @choice, remedy.start) }
 
-pub fn try_offer(offer: Offer) {
-  begin_trial(offer.after, Choice { giver: offer.giver, wait: offer.wait }, offer.start)
+// An offer changes the choice too, since nobody gave way before it.
+pub fn try_best_start(best: BestStart) {
+  begin_trial(best.after, Choice { giver: best.giver, wait: best.wait }, best.start)
 }
 
 pub fn undo_remedy() {

@@ -1,7 +1,7 @@
 // The seventh article, which follows the runs of a job that gives way as they really go.
 import ../desk { Outcome }
+import ../rules/giving_way/best_start { best_start }
 import ../rules/giving_way/fate { GivingWay }
-import ../rules/giving_way/offers { best_start }
 import ../rules/giving_way/setbacks { Setback, longest_gap, setbacks, toll_in_list }
 import ../rules/giving_way/toll { Toll }
 import ../text/words { counted, minutes, stamp }
@@ -92,7 +92,7 @@ view BestDelay(outcome: Outcome) {
       <StartInstead start={@best.start}/>
     </p>
     <div class="choices">
-      <button class="try" on.click={desk.try_offer(@best)}>"Try the best delay"</button>
+      <button class="try" on.click={desk.try_best_start(@best)}>"Try the best delay"</button>
     </div>
   }
 }

@@ -1,6 +1,6 @@
 // What both the Answer and § 5 suggest, in the same words.
 import ../desk
-import ../rules/giving_way/offers { Offer }
+import ../rules/giving_way/best_start { BestStart }
 import ../rules/remedies { Remedy, round_start }
 import ../rules/schedule { Side }
 import ../text/words { minutes, moment }
@@ -41,7 +41,7 @@ view RoundOffer(remedy: Remedy, id: HtmlName) {
   <TryButton described_by={id} on.press={desk.try_remedy(remedy)}/>
 }
 
-pub view OfferItem(offer: Offer, opening: Str, id: HtmlName) {
+pub view OfferItem(offer: BestStart, opening: Str, id: HtmlName) {
   <li>
     <span id={id}>
       "{opening} " <Name side={offer.giver}/> " give way"
@@ -49,6 +49,6 @@ pub view OfferItem(offer: Offer, opening: Str, id: HtmlName) {
       ", skipping {offer.toll.skipped.with_commas()} of its {offer.toll.runs().with_commas()} runs "
       "in a pattern."
     </span>
-    <TryButton described_by={id} on.press={desk.try_offer(offer)}/>
+    <TryButton described_by={id} on.press={desk.try_best_start(offer)}/>
   </li>
 }

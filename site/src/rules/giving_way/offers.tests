@@ -1,4 +1,5 @@
 import ../job { Job }
+import ./toll { Toll }
 import ./way_model { backup, sync }
 
 // Each offer's job, its delay, and how many of how many runs it skips.
@@ -28,6 +29,6 @@ test "of two offers, the one that skips the smaller share is taken" {
 
 test "of two offers that skip the same share, the second job's is taken" {
   both = offers_for(Schedule { a: hourly, b: billing })
-  tied = [both[0], Offer { ..both[1], toll: Toll { on_time: 4, skipped: 2 } }]
+  tied = [both[0], BestStart { ..both[1], toll: Toll { on_time: 4, skipped: 2 } }]
   expect gentlest(tied)?.giver == Side.b
 }

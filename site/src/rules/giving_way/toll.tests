@@ -1,4 +1,4 @@
-import ./way_model { SmallWay, slow_best_delay, slow_toll, sync }
+import ./way_model { SmallWay, slow_toll, sync }
 
 expect toll_of(sync(2, 14)) == Toll { on_time: 89, skipped: 7 }
 expect toll_of(sync(5, 5, wait: 60)) == Toll { on_time: 90, held: 1, skipped: 5, waited: 10 }
@@ -6,18 +6,4 @@ expect toll_of(sync(5, 4, wait: 60)) == Toll { on_time: 90, skipped: 6 }
 
 test "the toll is that of any pattern once both jobs have begun" (small: SmallWay) {
   expect toll_of(small.way()) == slow_toll(small.way())
-}
-
-test "the best delay is the best of all that a whole interval has" (small: SmallWay) {
-  expect best_delay(small.way()) == slow_best_delay(small.way())
-}
-
-test "the best delay saves a run first, then minutes, and otherwise is none" {
-  expect best_delay(sync(2, 14)) == 1 and best_delay(sync(2, 15)) == 0
-  expect best_delay(sync(5, 5, wait: 60)) == 5
-
-  // Nothing waits as it is, and a run is worth any wait.
-  way = sync(5, 4, wait: 60)
-  expect best_delay(way) == 6
-  expect toll_of(way.delayed(6)) == Toll { on_time: 90, held: 1, skipped: 5, waited: 5 }
 }
