@@ -6,7 +6,7 @@ import ../reader {
 }
 import ../rules/giving_way/fate { GivingWay }
 import ../rules/giving_way/way_model {
-  SmallWay, slow_best_delay, slow_delayed, slow_longest_gap, slow_rows, slow_toll,
+  SmallWay, slow_best_delay, slow_delayed, slow_longest_between_starts, slow_rows, slow_toll,
 }
 import ../rules/job { Job, day, hour, week }
 import ../rules/model { SmallJobs, slow_collisions, slow_delay, slow_pattern }
@@ -22,7 +22,11 @@ fn check_fates(tab: BrowserTab, way: GivingWay) {
   expect verdict(tab).contains("would never run") == (toll.skipped == runs)
   expect verdict(tab).contains("never collide") == (toll.skipped < runs)
   expect sentences(tab, 7)[1].ends_with(
-    if slow_longest_gap(way) is some(gap) { "is {minutes(gap)}." } else { "once both have begun." }
+    if slow_longest_between_starts(way) is some(longest) {
+      "is {minutes(longest)}."
+    } else {
+      "once both have begun."
+    }
   )
 }
 

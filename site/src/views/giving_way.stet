@@ -2,7 +2,8 @@
 import ../desk { Outcome }
 import ../rules/giving_way/best_start { best_start }
 import ../rules/giving_way/fate { GivingWay }
-import ../rules/giving_way/setbacks { Setback, longest_gap, setbacks, toll_in_list }
+import ../rules/giving_way/setbacks { Setback, setbacks, toll_in_list }
+import ../rules/giving_way/starts { longest_between_starts }
 import ../rules/giving_way/toll { Toll }
 import ../text/words { counted, minutes, stamp }
 import ./advised_start { StartInstead }
@@ -22,7 +23,7 @@ pub view GivingWayArticle() {
   <Article number={7} title="Giving way">
     <Rule outcome={outcome}/>
     <p>
-      if longest_gap(way) is some(longest) {
+      if longest_between_starts(way) is some(longest) {
         "The longest time from one of its starts to the next is "
         <strong>{minutes(longest)}</strong> "."
       } else {

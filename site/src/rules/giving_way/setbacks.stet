@@ -1,10 +1,6 @@
-// The held and skipped runs of a job that gives way, and the gaps that they leave.
+// The held and skipped runs of a job that gives way, as § 7 lists them.
 import ./fate { Fate, GivingWay }
-import ./starts_lemmas {
-  Gap, comes_again, fate_is_known, goes_ahead, is_real, minutes_in, really_begins,
-  two_patterns_suffice,
-}
-import ./toll { Toll, toll_of }
+import ./toll { Toll }
 
 // One held run, or `count` runs that are skipped one after another from `run` on.
 pub data Setback { run: Int, count: Int, fate: Fate }
@@ -68,70 +64,4 @@ pub fn toll_in_list(rows: [Setback]) -> Toll {
     skipped: rows.sum(row => if row.fate is :skipped { row.count } else { 0 }),
     waited: rows.sum(row => row.fate.minutes_waited()),
   }
-}
-
-// The longest time from one real start to the next, counting from the job's first. There's none if
-// it loses all its runs, whatever it does before the other job begins.
-pub fn longest_gap(way: GivingWay) -> Int? {
-  claim (result is none) == toll_of(way).skips_all()
-
-  // No two starts in a row are further apart than this, and some two are just this far apart.
-  claim if result is some(longest) {
-    every gap: Gap {
-      if is_real(way, gap) { minutes_in(way, gap) <= longest }
-    }
-  }
-
-  claim if result is some(longest) {
-    any gap: Gap { is_real(way, gap) and minutes_in(way, gap) == longest }
-  }
-
-  if toll_of(way).skips_all() { return none }
-  var longest: Int? = none, last_start: Int? = none
-  spec var last_run = -1
-
-  // The second pattern closes the gap that the first one ends in.
-  limit = way.first_run() + 2 * way.runs_in_pattern()
-  for run in 0..limit {
-    invariant -1 <= last_run < run and every done in last_run + 1..run { not goes_ahead(way, done) }
-    invariant if last_start is some(last) {
-      goes_ahead(way, last_run) and last == really_begins(way, last_run)
-    } else {
-      last_run == -1
-    }
-
-    invariant every gap: Gap {
-      if is_real(way, gap) and gap.to < run {
-        longest is some(most) and minutes_in(way, gap) <= most
-      }
-    }
-
-    invariant if longest is some(most) {
-      any gap: Gap { is_real(way, gap) and minutes_in(way, gap) == most }
-    }
-
-    invariant longest is not none or every done in 0..last_run { not goes_ahead(way, done) }
-
-    proof fate_is_known(way, run)
-    start = way.real_start(run) else continue
-    prove last_run == -1 or is_real(way, Gap { from: last_run, to: run })
-    if last_start is some(last) { longest = max(longest else start - last, start - last) }
-    last_start = start
-    spec last_run = run
-  }
-
-  prove every run in way.first_run()..way.first_run() + way.runs_in_pattern() {
-    longest is not none or way.fate(run) is :skipped
-  } by {
-    fate_is_known(way, run)
-    comes_again(way, run)
-  }
-
-  prove every gap: Gap {
-    if is_real(way, gap) { longest is some(most) and minutes_in(way, gap) <= most }
-  } by {
-    if is_real(way, gap) { two_patterns_suffice(way, gap) }
-  }
-
-  longest
 }

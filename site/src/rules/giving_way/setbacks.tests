@@ -1,9 +1,7 @@
 import ../job { Job, week }
 import ../pattern { collisions }
-import ./way_model { SmallWay, backup, slow_longest_gap, slow_rows, sync }
-
-expect longest_gap(sync(2, 14)) == 120
-expect longest_gap(sync(5, 5, wait: 60)) == 100
+import ./starts { longest_between_starts }
+import ./way_model { SmallWay, backup, slow_rows, sync }
 
 test "the rows are those that a walk through the minutes finds" (small: SmallWay) {
   way = small.way()
@@ -11,26 +9,22 @@ test "the rows are those that a walk through the minutes finds" (small: SmallWay
   expect rows == slow_rows(way).map(row => (row.due[0], row.due.size, row.wait else 0))
 }
 
-test "the longest gap is the one that a walk through the minutes finds" (small: SmallWay) {
-  expect longest_gap(small.way()) == slow_longest_gap(small.way())
-}
-
-test "a job that begins during the other's run has that run's skips in two rows, but one gap" {
+test "a job that begins during the other's run has that run's skips in two rows, which add up" {
   way = sync(2, 165)
   expect setbacks(way).map(row => (row.run, row.count)) == [(0, 3), (93, 3)]
-  expect longest_gap(way) == 105
+  expect longest_between_starts(way) == 105
 }
 
 test "a run is listed once, though its collisions first come on two days" {
   way = GivingWay { job: backup, other: sync(2, 165).job, wait: 0 }
   expect collisions(way.job, way.other).map(entry => entry.a_run) == [0, 0, 0, 1, 1, 1]
   expect setbacks(way) == [Setback { run: 0, count: 1, fate: :skipped }]
-  expect longest_gap(way) is none
+  expect longest_between_starts(way) is none
 }
 
 test "runs that are over before the other job begins aren't listed" {
   archive = Job { interval: week, length: 600, start: week - 1 }
   way = GivingWay { job: Job { interval: 1, length: 1, start: 0 }, other: archive, wait: week }
   expect setbacks(way) == [Setback { run: week - 1, count: 600, fate: :skipped }]
-  expect longest_gap(way) == 601
+  expect longest_between_starts(way) == 601
 }

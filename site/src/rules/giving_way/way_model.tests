@@ -94,7 +94,7 @@ pub fn slow_rows(way: GivingWay) -> List<SlowRow> {
 }
 
 // Counts every start from the job's first. There's no figure for a job that loses all its runs.
-pub fn slow_longest_gap(way: GivingWay) -> Int? {
+pub fn slow_longest_between_starts(way: GivingWay) -> Int? {
   settled = settled_runs(way, 3)
   if settled.all(due => slow_start(way, due) is none) { return none }
   var starts = List<Int>()
