@@ -93,25 +93,6 @@ pub fn GivingWay.first_run(self) -> Int { @job.runs_ended_by(@other.start) }
 
 pub fn GivingWay.runs_in_pattern(self) -> Int { pattern_of(@job, @other).a_runs }
 
-pub proof fn early_runs_are_on_time(way: GivingWay, run: Int) {
-  require 0 <= run < way.first_run()
-  claim way.fate(run) is :on_time
-}
-
-pub proof fn fates_repeat(way: GivingWay, run: Int, later: Int, patterns: Int) {
-  require way.first_run() <= run <= later and later == run + patterns * way.runs_in_pattern()
-  claim way.fate(later) == way.fate(run)
-
-  pattern = pattern_of(way.job, way.other)
-  phase_decides(way, run)
-  phase_decides(way, later)
-  whole_turns(
-    begins(way.job, run) - ends(way.other, 0),
-    patterns * pattern.b_runs,
-    way.other.interval,
-  )
-}
-
 // The fate of a run that's due at `due`, if the other job had always been running. It goes by how
 // long ago that job last ended.
 pub spec fn steady_fate(way: GivingWay, due: Int) -> Fate {
@@ -126,7 +107,26 @@ pub spec fn steady_fate(way: GivingWay, due: Int) -> Fate {
   }
 }
 
-pub proof fn phase_decides(way: GivingWay, run: Int) {
-  require run >= way.first_run()
-  claim way.fate(run) == steady_fate(way, begins(way.job, run))
+// A run's fate, however late it is. `fate` itself only takes one whose minute fits in 64 bits.
+pub spec fn fate_of(way: GivingWay, run: Int) -> Fate {
+  if run < way.first_run() { :on_time } else { steady_fate(way, begins(way.job, run)) }
+}
+
+// The first of two promises about all of a job's runs. Those that are over before the other job
+// begins are on time, and each later one fares as if that job had always been running.
+pub proof fn fate_is_known(way: GivingWay, run: Int) {
+  require run >= 0
+  claim way.fate(run) == fate_of(way, run)
+}
+
+// The second promise. Those later fates come again in every pattern, for ever.
+pub proof fn fates_repeat(way: GivingWay, run: Int, later: Int, patterns: Int) {
+  require way.first_run() <= run <= later and later == run + patterns * way.runs_in_pattern()
+  claim fate_of(way, later) == fate_of(way, run)
+
+  whole_turns(
+    begins(way.job, run) - ends(way.other, 0),
+    patterns * pattern_of(way.job, way.other).b_runs,
+    way.other.interval,
+  )
 }

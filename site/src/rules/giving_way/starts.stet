@@ -1,7 +1,7 @@
 // When the runs of a job that gives way really start, and the longest time between those starts.
 import ../job { begins }
-import ./fate { GivingWay }
-import ./starts_lemmas { comes_again, fate_is_known, fate_of, two_patterns_suffice }
+import ./fate { GivingWay, fate_is_known, fate_of, fates_repeat }
+import ./starts_lemmas { two_patterns_suffice }
 import ./toll { toll_of }
 
 // The claims of `longest_between_starts` are in these terms, which hold for runs however late.
@@ -86,7 +86,7 @@ pub fn longest_between_starts(way: GivingWay) -> Int? {
     longest is not none or way.fate(run) is :skipped
   } by {
     fate_is_known(way, run)
-    comes_again(way, run)
+    fates_repeat(way, run, run + way.runs_in_pattern(), 1)
   }
 
   prove every pair: TwoRuns {

@@ -1,6 +1,6 @@
 // What giving way costs a job in each pattern.
 import ../job { begins, week }
-import ./fate { GivingWay, phase_decides }
+import ./fate { GivingWay, fate_is_known }
 import ./toll_lemmas { cost, pattern_cost }
 
 // How many runs have each fate, and the minutes that the held ones wait.
@@ -37,7 +37,7 @@ pub fn toll_of(way: GivingWay) -> Toll {
     invariant toll.waited == range_list(first, run).sum(done => wait_of(way, done))
     invariant (toll.skipped, toll.waited) == cost(way, begins(way.job, first), run - first)
 
-    proof phase_decides(way, run)
+    proof fate_is_known(way, run)
     match way.fate(run) {
       :on_time => toll.on_time += 1
       :held(minutes) => {

@@ -3,7 +3,7 @@ import ../fold { is_clear, turn }
 import ../job { Runs, Wait, collide }
 import ../pattern { Collision, collisions, pattern_of }
 import ../schedule { Schedule, Side }
-import ./fate { fates_repeat, way_of, would_collide }
+import ./fate { fate_is_known, fates_repeat, way_of, would_collide }
 import ./setbacks { is_set_back, setbacks }
 
 spec fn run_in(entry: Collision, side: Side) -> Int {
@@ -27,6 +27,8 @@ pub proof fn each_collision_is_averted(
   prove collide(way.other, way.job, Runs { i: run_in(entry, giver.other()), j: run }, 0)
   prove would_collide(way, run, 0) and run >= way.first_run()
   fates_repeat(way, original, run, (run - way.first_run()) / way.runs_in_pattern())
+  fate_is_known(way, original)
+  fate_is_known(way, run)
 }
 
 // Any run in § 7 has a collision in § 6.
