@@ -60,6 +60,8 @@ pub fn smallest_delay(fixed: Job, moved: Job) -> Int? {
 }
 
 pub fn delay_one(schedule: Schedule, delayed: Side) -> Remedy? {
+  claim never panics
+  claim terminates
   claim result?.delay == smallest_delay(schedule.job(delayed.other()), schedule.job(delayed))
   claim if result is some(remedy) { remedy.before == schedule and remedy.delayed == delayed }
 
