@@ -82,8 +82,9 @@ proof fn list_has_two_lags_at_most(a: Job, b: Job) {
   prove every entry in listed {
     lag(a, b, entry) == ahead or lag(a, b, entry) == ahead - dial
   } by {
-    // Any lag is the gap and some whole turns.
     turns = laps + turns_in(entry.b_run, b.interval, dial) - turns_in(entry.a_run, a.interval, dial)
+
+    // Any lag is the gap and some whole turns.
     prove lag(a, b, entry) == turns * dial + ahead
 
     // Runs that overlap start less than a turn apart.

@@ -77,12 +77,13 @@ proof fn only_the_dial_counts(way: GivingWay, delay: Int) {
   claim toll_of(far).skipped == toll_of(near).skipped
     and toll_of(far).waited == toll_of(near).waited
 
-  // Their first runs are whole turns apart.
   job = way.job
   near_run = near.first_run() + (near.job.start - job.start - delay.floor_mod(dial)) / job.interval
   far_run = far.first_run() + (far.job.start - job.start - delay) / job.interval
   laps = delay.floor_div(dial) + turns_in(far_run - near_run, job.interval, dial)
   due = begins(near.job, near.first_run())
+
+  // Their first runs are whole turns apart.
   prove begins(far.job, far.first_run()) == due + laps * dial
   turns_cost_nothing(near, far, due, laps)
 }

@@ -14,9 +14,10 @@ pub proof fn two_patterns_suffice(way: GivingWay, pair: TwoRuns) {
 
   runs = way.runs_in_pattern()
   if pair.to >= way.first_run() + 2 * runs {
+    fates_repeat(way, pair.to - runs, pair.to, 1)
+
     // The run a pattern before the later one goes ahead too, so the earlier can't be one of the
     // job's early runs.
-    fates_repeat(way, pair.to - runs, pair.to, 1)
     prove pair.from >= pair.to - runs
     prove every run in pair.from - runs..pair.to - runs + 1 {
       fate_of(way, run + runs) == fate_of(way, run)
