@@ -1,5 +1,6 @@
 import test_tabs { css, open_tab }
-import ./reader { all_clear, first_verdict, open_with, verdict }
+import ./dial_reader { band_ends }
+import ./reader { all_clear, first_verdict, note, open_with, verdict }
 
 with test_tabs
 
@@ -7,6 +8,19 @@ test "the first screen answers a worked example" {
   tab = open_tab("/")
   expect tab.texts(css(".answer p"))
     == [first_verdict, "The first collision is at 04:38. They meet once in every 6 hours."]
+}
+
+test "the example in README.md runs as it's shown" {
+  tab = open_with(["1h", "12", "00:00"], ["40", "5", "00:25"])
+  expect tab.texts(css(".answer p")) == [
+    "They collide. Start Report 7 minutes later, and they never will.",
+    "The first collision is at 01:05. They meet once in every 2 hours.",
+  ]
+  expect band_ends(tab, ".job-a .arc", 20) == (0, 12)
+  expect band_ends(tab, ".job-b .arc", 20) == (5, 10) and tab.texts(css(".hub .turn")) == ["20"]
+  tab.click(css(".answer button", text: "Delay Report by 7 minutes"))
+  expect tab.value("Report first starts") == "00:32" and verdict(tab) == all_clear
+  expect note(tab) == ["Report now first starts at 00:32, not 00:25."]
 }
 
 test "one job may start just as the other ends" {
